@@ -1,0 +1,16 @@
+# Notes
+
+## Open questions
+SPEC.md leaves these open. Each has the answer that the package gives today.
+- **When is a total fresh enough?** Only the observations within the level's age limit count, toward both its value and its sources. The other reading is that one recent observation makes the whole total fresh, but that would pass off years of old data as current.
+- **What about data dated after the time of the lookup?** It doesn't count until that time comes. Otherwise a mistyped year would stay fresh for good.
+- **What if a key has a name that its hierarchy lacks?** A lookup misses the levels that keep that part, says so, and tries the rest. So it can't meet a stop on the group that the name would have been in. An observation with such a name is refused, since it couldn't count at every level.
+- **Does a stop at a wide level cancel a narrower answer?** No. It only ends a search that reaches it.
+
+## Rules that must always hold
+1. My answer comes from the first level that qualifies, and I'm told why each earlier one didn't.
+2. I never get a value that rests on data that's too old, or on too few different sources.
+3. Once my search reaches a stop, I get no value from that level or a later one.
+4. An observation counts once at each level, and only for the groups that its key is in.
+5. If I remove an observation, I get the answers that I'd have had without it.
+6. A call that's refused changes nothing.
