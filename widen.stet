@@ -4,10 +4,16 @@
 pub module
 
 import ./src/hierarchy
+import ./src/ladder
 import ./src/problem
+import ./src/scope
 
 // Describing the search.
 pub type Hierarchy = hierarchy.Hierarchy
+pub type Ladder = ladder.Ladder
+pub type Level = ladder.Level
+pub type Scope = scope.Scope
+pub type Label = scope.Label
 
 // What a refused call fails with.
 pub type Problem = problem.Problem

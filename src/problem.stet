@@ -6,6 +6,10 @@ pub type Problem =
   | unknown_tier(Text)
   | wrong_path_size(WrongSize)
   | other_parent(Text)
+  | no_levels
+  | part_kept_twice(Text)
+  | negative_max_age
+  | wrong_key_size(WrongSize)
 
 pub data WrongSize { expected: Size, given: Size }
 
@@ -17,6 +21,10 @@ Problem is Shown {
       :unknown_tier(tier) => "there's no tier called {tier}"
       :wrong_path_size(size) => "the path needs {size.expected} names, and has {size.given}"
       :other_parent(name) => "{name} already belongs to another group"
+      :no_levels => "a ladder needs at least one level"
+      :part_kept_twice(tier) => "{tier} is kept along with another tier of the same part"
+      :negative_max_age => "a level's max_age can't be negative"
+      :wrong_key_size(size) => "the key needs {size.expected} parts, and has {size.given}"
     }
   }
 }

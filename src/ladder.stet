@@ -1,0 +1,91 @@
+// The levels that a lookup tries, and how a key widens at each.
+
+import ./hierarchy { Hierarchy, first_repeat }
+import ./problem { Problem, WrongSize }
+import ./scope { Label, Scope }
+
+pub data Level {
+  // The tier at which each part of the key is kept, in any order. Other parts are dropped.
+  keeps: List<Text>,
+
+  // How many different sources an entry needs.
+  min_sources: Size = 0,
+
+  // The greatest age that still counts as fresh. With none, any age does.
+  max_age: Duration? = none,
+}
+
+// Where a tier is: which part of the key it belongs to, and how far up that part's hierarchy.
+type Position { part: Size, depth: Size }
+
+pub type Ladder {
+  pub readonly hierarchies: List<Hierarchy>,
+  pub readonly levels: List<Level>,
+
+  // For each level, the tiers that it keeps, in the order of the key's parts.
+  kept: List<List<Position>>,
+}
+
+// A key at one level. It has no scope there if the level keeps a part whose name is unknown.
+internal type Widened = scope(Scope) | unknown(Label)
+
+// Takes a hierarchy for each part of the key, and the levels in the order to try them. A level
+// needn't be wider than the one before, and may keep the same tiers with other limits.
+pub fn Ladder.new(take hierarchies: List<Hierarchy>, take levels: List<Level>) -> Ladder
+    fails Problem {
+  if levels.is_empty() { fail :no_levels }
+  if levels.any(level => level.max_age is some(age) and age < 0s) { fail :negative_max_age }
+
+  // Levels name a tier without its hierarchy, so a name can only be used once among them all.
+  tiers = hierarchies.flat_map(hierarchy => hierarchy.tiers)
+  if first_repeat(tiers) is some(tier) { fail :repeated_tier(tier) }
+
+  kept = levels.map(level => positions_of(hierarchies, level.keeps))
+  Ladder { hierarchies, levels, kept }
+}
+
+// Adds a path to the hierarchy that has this tier.
+pub fn Ladder.add_path(edit self, tier: Str, path: [Text]) fails Problem {
+  position = position_of(@hierarchies, tier)
+  @hierarchies[position.part].add_path(tier, path)
+}
+
+internal fn Ladder.check_key(self, key: [Text]) fails Problem {
+  if key.size != @hierarchies.size {
+    fail :wrong_key_size(WrongSize { expected: @hierarchies.size, given: key.size })
+  }
+}
+
+internal fn Ladder.widen(self, key: [Text], level: Size) -> Widened {
+  var labels = List<Label>()
+  for position in @kept[level] {
+    hierarchy = @hierarchies[position.part]
+    name = hierarchy.generalize(key[position.part], position.depth)
+      else return :unknown(Label { tier: hierarchy.tiers[0], name: key[position.part] })
+
+    labels.push(Label { tier: hierarchy.tiers[position.depth], name })
+  }
+
+  :scope(Scope { labels })
+}
+
+fn position_of(hierarchies: [Hierarchy], tier: Str) -> Position fails Problem {
+  for part, hierarchy in hierarchies {
+    if hierarchy.depth_of(tier) is some(depth) { return Position { part, depth } }
+  }
+
+  fail :unknown_tier(tier)
+}
+
+// The result is in the order of the key's parts, however the tiers were listed.
+fn positions_of(hierarchies: [Hierarchy], tiers: [Text]) -> List<Position> fails Problem {
+  var positions = List<Position>()
+  for tier in tiers {
+    position = position_of(hierarchies, tier)
+    if positions.any(other => other.part == position.part) { fail :part_kept_twice(tier) }
+    positions.push(position)
+  }
+
+  positions.sort_by(position => position.part)
+  positions
+}
