@@ -69,6 +69,25 @@ internal fn Ladder.widen(self, key: [Text], level: Size) -> Widened {
   :scope(Scope { labels })
 }
 
+// Puts a caller's scope in the form that widen gives. One that no lookup could reach is refused,
+// since a misspelled entry would otherwise be passed over in silence.
+internal fn Ladder.resolve(self, scope: Scope) -> Scope fails Problem {
+  positions = positions_of(@hierarchies, scope.labels.map(label => label.tier))
+  if not @kept.has(positions) { fail :unreachable(scope) }
+
+  var labels = List<Label>()
+  for position in positions {
+    hierarchy = @hierarchies[position.part]
+    label = scope.labels.first_where(each => each.tier == hierarchy.tiers[position.depth])
+      else panic("each position came from a label")
+
+    if not hierarchy.knows(position.depth, label.name) { fail :unknown_name(label) }
+    labels.push(label)
+  }
+
+  Scope { labels }
+}
+
 fn position_of(hierarchies: [Hierarchy], tier: Str) -> Position fails Problem {
   for part, hierarchy in hierarchies {
     if hierarchy.depth_of(tier) is some(depth) { return Position { part, depth } }

@@ -49,3 +49,26 @@ test "a key has a name for each hierarchy" {
   keeping([]).check_key(["milk", "Leeds"])
   expect keeping([]).check_key(["milk"]) fails :wrong_key_size(WrongSize { expected: 2, given: 1 })
 }
+
+test "a scope resolves to what its keys widen to" {
+  ladder = keeping(["category", "town"])
+  scope = ladder.resolve(Scope([("town", "Leeds"), ("category", "dairy")]))
+  expect ladder.widen(["brie", "Leeds"], 0) == :scope(scope)
+}
+
+test "a scope that no lookup could reach is refused" {
+  ladder = keeping(["category"])
+  expect ladder.resolve(Scope([("category", "diary")])) fails :unknown_name(Label {
+    tier: "category",
+    name: "diary",
+  })
+
+  expect ladder.resolve(Scope([("category", "milk")])) fails :unknown_name(_)
+  expect ladder.resolve(Scope([("aisle", "7")])) fails :unknown_tier("aisle")
+  expect ladder.resolve(Scope([("product", "milk")])) fails :unreachable(_)
+  expect ladder.resolve(Scope([])) fails :unreachable(_)
+  expect ladder.resolve(Scope([
+    ("category", "dairy"),
+    ("category", "bread"),
+  ])) fails :part_kept_twice("category")
+}

@@ -1,5 +1,7 @@
 // The reasons for which a call can be refused.
 
+import ./scope { Label, Scope }
+
 pub type Problem =
   | no_tiers
   | repeated_tier(Text)
@@ -10,6 +12,8 @@ pub type Problem =
   | part_kept_twice(Text)
   | negative_max_age
   | wrong_key_size(WrongSize)
+  | unknown_name(Label)
+  | unreachable(Scope)
 
 pub data WrongSize { expected: Size, given: Size }
 
@@ -25,6 +29,8 @@ Problem is Shown {
       :part_kept_twice(tier) => "{tier} is kept along with another tier of the same part"
       :negative_max_age => "a level's max_age can't be negative"
       :wrong_key_size(size) => "the key needs {size.expected} parts, and has {size.given}"
+      :unknown_name(label) => "{label} isn't in its hierarchy"
+      :unreachable(scope) => "no level would look for {scope}"
     }
   }
 }
