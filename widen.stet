@@ -3,6 +3,8 @@
 
 pub module
 
+import ./src/answer
+import ./src/entries
 import ./src/hierarchy
 import ./src/ladder
 import ./src/problem
@@ -14,6 +16,17 @@ pub type Ladder = ladder.Ladder
 pub type Level = ladder.Level
 pub type Scope = scope.Scope
 pub type Label = scope.Label
+
+// A table of fixed entries.
+pub type Entries<V> = entries.Entries<V>
+pub type Entry<V> = entries.Entry<V>
+
+// What a lookup returns.
+pub type Answer<V> = answer.Answer<V>
+pub type Outcome<V> = answer.Outcome<V>
+pub type Found<V> = answer.Found<V>
+pub type Miss = answer.Miss
+pub type Reason = answer.Reason
 
 // What a refused call fails with.
 pub type Problem = problem.Problem

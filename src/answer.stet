@@ -1,0 +1,53 @@
+// What a lookup returns. Levels are numbered by their place in the ladder, from 0.
+
+import ./scope { Label, Scope }
+
+// There's one miss for each level before the one that ended the search, in order.
+pub data Answer<V> { outcome: Outcome<V>, misses: List<Miss> }
+
+pub type Outcome<V> =
+  | found(Found<V>)
+  | exhausted  // Every level missed.
+
+pub data Found<V> { level: Size, scope: Scope, value: V }
+
+// The scope is none if the reason is an unknown name.
+pub data Miss { level: Size, scope: Scope?, reason: Reason }
+
+// If several of these apply, the first is given.
+pub type Reason =
+  | unknown_name(Label)
+  | no_entry
+  | in_future               // All that's there is dated after the lookup.
+  | too_old(age: Duration)  // This is the age of the newest that's there.
+  | too_few_sources(found: Size, needed: Size)
+
+Reason is Shown {
+  fn text(self) -> Text {
+    match self {
+      :unknown_name(label) => "{label} isn't in its hierarchy"
+      :no_entry => "no entry"
+      :in_future => "dated in the future"
+      :too_old(age) => "too old, at {age_text(age)}"
+      :too_few_sources(found, needed) =>
+        "{found.with_noun("source", "sources")}, and needs {needed}"
+    }
+  }
+}
+
+Miss is Shown {
+  fn text(self) -> Text {
+    if @scope is some(scope) {
+      "level {@level} ({scope}): {@reason}"
+    } else {
+      "level {@level}: {@reason}"
+    }
+  }
+}
+
+// A Duration prints in seconds, which is hard to read for the ages that data reaches.
+fn age_text(age: Duration) -> Text {
+  if age >= 48h { return "{age / 24h} days" }
+  if age >= 2h { return "{age / 1h} hours" }
+  "{age}"
+}

@@ -1,0 +1,48 @@
+// A table of fixed entries, each of which the caller puts at one scope.
+
+import ./answer { Answer }
+import ./ladder { Ladder, Level }
+import ./problem { Problem }
+import ./scope { Scope }
+import ./search { Verdict, climb, shortfall }
+
+// Its age is counted from `at`.
+pub data Entry<V> { value: V, at: Moment, sources: Set<Text> = Set() }
+
+pub type Entries<V: Owned + Copy> { pub readonly ladder: Ladder, entries: Map<Scope, Entry<V>> }
+
+pub fn Entries.new(take ladder: Ladder) -> Entries<V> { Entries { ladder, entries: Map() } }
+
+// Sets a scope's entry, for every level that keeps those tiers. Returns the one that it replaces.
+pub fn Entries.put(edit self, scope: Scope, take entry: Entry<V>) -> ignorable Entry<V>?
+    fails Problem {
+  @entries.put(@ladder.resolve(scope), entry)
+}
+
+// Returns a scope's entry, whether or not it would qualify.
+pub fn Entries.get(self, scope: Scope) -> read Entry<V>? fails Problem {
+  try @entries.get(@ladder.resolve(scope))
+}
+
+pub fn Entries.remove(edit self, scope: Scope) -> ignorable Entry<V>? fails Problem {
+  @entries.swap_remove(@ladder.resolve(scope))
+}
+
+// Adds a name at a tier, followed by the names above it.
+pub fn Entries.add_path(edit self, tier: Str, path: [Text]) fails Problem {
+  @ladder.add_path(tier, path)
+}
+
+// The key has a name from the narrowest tier of each hierarchy, in their order.
+pub fn Entries.lookup(self, key: [Text], now: Moment) -> Answer<V> fails Problem {
+  @ladder.check_key(key)
+  climb(@ladder, key, (level, scope) => @judge(level, scope, now))
+}
+
+fn Entries.judge(self, level: Level, scope: Scope, now: Moment) -> Verdict<V> {
+  entry = @entries.get(scope) else return :falls_short(:no_entry)
+  match shortfall(level, now - entry.at, entry.sources.size) {
+    some(reason) => :falls_short(reason)
+    none => :qualifies(entry.value)
+  }
+}
