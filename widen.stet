@@ -25,6 +25,7 @@ pub type Entry<V> = entries.Entry<V>
 pub type Answer<V> = answer.Answer<V>
 pub type Outcome<V> = answer.Outcome<V>
 pub type Found<V> = answer.Found<V>
+pub type Stop = answer.Stop
 pub type Miss = answer.Miss
 pub type Reason = answer.Reason
 

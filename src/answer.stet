@@ -7,9 +7,12 @@ pub data Answer<V> { outcome: Outcome<V>, misses: List<Miss> }
 
 pub type Outcome<V> =
   | found(Found<V>)
+  | stopped(Stop)
   | exhausted  // Every level missed.
 
 pub data Found<V> { level: Size, scope: Scope, value: V }
+
+pub data Stop { level: Size, scope: Scope, note: Text }
 
 // The scope is none if the reason is an unknown name.
 pub data Miss { level: Size, scope: Scope?, reason: Reason }

@@ -33,6 +33,16 @@ pub fn Entries.add_path(edit self, tier: Str, path: [Text]) fails Problem {
   @ladder.add_path(tier, path)
 }
 
+// Ends every search that reaches this scope. An entry that's there is kept, but isn't used.
+pub fn Entries.stop(edit self, scope: Scope, take note: Text) fails Problem {
+  @ladder.stop(scope, note)
+}
+
+// Returns the stop's note, or none if there was no stop.
+pub fn Entries.lift_stop(edit self, scope: Scope) -> ignorable Text? fails Problem {
+  @ladder.lift_stop(scope)
+}
+
 // The key has a name from the narrowest tier of each hierarchy, in their order.
 pub fn Entries.lookup(self, key: [Text], now: Moment) -> Answer<V> fails Problem {
   @ladder.check_key(key)

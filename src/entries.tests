@@ -1,3 +1,4 @@
+import ./answer { Stop }
 import ./groceries { day, found, ladder_of, reasons }
 
 fn prices() -> Entries<Int> {
@@ -91,4 +92,33 @@ test "a bad key or scope is refused" {
   expect table.lookup(["milk"], day(0)) fails :wrong_key_size(_)
   expect table.put(Scope([("town", "Leeds")]), entry(1, 0, [])) fails :unreachable(_)
   expect table == stocked()
+}
+
+test "a stop ends the search, though its own level and a later one would qualify" {
+  var table = stocked()
+  table.stop(dairy_in_north(), "recalled")
+  answer = table.lookup(["brie", "York"], day(each(-1, 10, 100_000)))
+  expect answer.outcome == :stopped(Stop { level: 1, scope: dairy_in_north(), note: "recalled" })
+  expect reasons(answer) == [:no_entry]
+}
+
+test "a stop leaves alone the searches that don't reach it" {
+  var table = stocked()
+  table.stop(dairy_in_north(), "recalled")
+  expect found(table.lookup(["milk", "Leeds"], day(10))) == (0, 95)
+  expect found(table.lookup(["milk", "Bath"], day(10))) == (2, 200)
+}
+
+test "lifting a stop brings back the entry beneath it" {
+  var table = stocked()
+  table.stop(dairy_in_north(), "recalled")
+  expect table.lift_stop(dairy_in_north()) == "recalled"
+  expect table.lift_stop(dairy_in_north()) is none
+  expect table == stocked()
+}
+
+test "a stop that could never be reached is refused" {
+  var table = stocked()
+  expect table.stop(Scope([("category", "diary"), ("region", "North")]), "") fails :unknown_name(_)
+  expect table.stop(Scope([("category", "dairy")]), "") fails :unreachable(_)
 }

@@ -1,4 +1,4 @@
-// The levels that a lookup tries, and how a key widens at each.
+// The levels that a lookup tries, and how a key widens at each, and where a search has to stop.
 
 import ./hierarchy { Hierarchy, first_repeat }
 import ./problem { Problem, WrongSize }
@@ -24,6 +24,9 @@ pub type Ladder {
 
   // For each level, the tiers that it keeps, in the order of the key's parts.
   kept: List<List<Position>>,
+
+  // Each stop has a note that says why it's there.
+  stops: Map<Scope, Text> = Map(),
 }
 
 // A key at one level. It has no scope there if the level keeps a part whose name is unknown.
@@ -49,6 +52,18 @@ pub fn Ladder.add_path(edit self, tier: Str, path: [Text]) fails Problem {
   position = position_of(@hierarchies, tier)
   @hierarchies[position.part].add_path(tier, path)
 }
+
+// Ends every search that reaches this scope, whatever evidence is there. A stop never expires.
+pub fn Ladder.stop(edit self, scope: Scope, take note: Text) fails Problem {
+  @stops.put(@resolve(scope), note)
+}
+
+// Returns the stop's note, or none if there was no stop.
+pub fn Ladder.lift_stop(edit self, scope: Scope) -> ignorable Text? fails Problem {
+  @stops.swap_remove(@resolve(scope))
+}
+
+internal fn Ladder.stop_at(self, scope: Scope) -> Str? { try @stops.get(scope) }
 
 internal fn Ladder.check_key(self, key: [Text]) fails Problem {
   if key.size != @hierarchies.size {

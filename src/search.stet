@@ -1,6 +1,6 @@
 // The search itself, which is the same for fixed entries and for totals.
 
-import ./answer { Answer, Found, Miss, Outcome, Reason }
+import ./answer { Answer, Found, Miss, Outcome, Reason, Stop }
 import ./ladder { Ladder, Level }
 import ./scope { Scope }
 
@@ -44,6 +44,8 @@ fn attempt<V: Owned>(
     :scope(known) => known
     :unknown(label) => return :misses(Miss { level, scope: none, reason: :unknown_name(label) })
   }
+
+  if ladder.stop_at(scope) is some(note) { return :ends(:stopped(Stop { level, scope, note })) }
 
   match take judge(ladder.levels[level], scope) {
     :qualifies(value) => :ends(:found(Found { level, scope, value }))
