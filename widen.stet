@@ -9,6 +9,8 @@ import ./src/hierarchy
 import ./src/ladder
 import ./src/problem
 import ./src/scope
+import ./src/total
+import ./src/totals
 
 // Describing the search.
 pub type Hierarchy = hierarchy.Hierarchy
@@ -20,6 +22,11 @@ pub type Label = scope.Label
 // A table of fixed entries.
 pub type Entries<V> = entries.Entries<V>
 pub type Entry<V> = entries.Entry<V>
+
+// A table of observations.
+pub type Totals = totals.Totals
+pub type Observation = totals.Observation
+pub type Total = total.Total
 
 // What a lookup returns.
 pub type Answer<V> = answer.Answer<V>

@@ -84,6 +84,21 @@ internal fn Ladder.widen(self, key: [Text], level: Size) -> Widened {
   :scope(Scope { labels })
 }
 
+// Returns the key's scope at every level. One that several levels share is listed once.
+internal fn Ladder.scopes_of(self, key: [Text]) -> List<Scope> fails Problem {
+  @check_key(key)
+
+  var scopes = List<Scope>()
+  for level in 0..@levels.size {
+    match take @widen(key, level) {
+      :scope(scope) => scopes.push_unique(scope)
+      :unknown(label) => fail :unknown_name(label)
+    }
+  }
+
+  scopes
+}
+
 // Puts a caller's scope in the form that widen gives. One that no lookup could reach is refused,
 // since a misspelled entry would otherwise be passed over in silence.
 internal fn Ladder.resolve(self, scope: Scope) -> Scope fails Problem {

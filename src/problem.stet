@@ -14,6 +14,7 @@ pub type Problem =
   | wrong_key_size(WrongSize)
   | unknown_name(Label)
   | unreachable(Scope)
+  | repeated_id(Text)
 
 pub data WrongSize { expected: Size, given: Size }
 
@@ -31,6 +32,7 @@ Problem is Shown {
       :wrong_key_size(size) => "the key needs {size.expected} parts, and has {size.given}"
       :unknown_name(label) => "{label} isn't in its hierarchy"
       :unreachable(scope) => "no level would look for {scope}"
+      :repeated_id(id) => "there's already an observation with the id {id}"
     }
   }
 }

@@ -3,6 +3,8 @@
 // They're in order of time, in blocks that each keep their own totals. A query only opens the two
 // blocks at the ends of its window, and an edit only moves the readings of one block.
 
+import ./total { Total }
+
 // A block is split in two when it grows past this.
 const block_limit = 512
 
@@ -11,15 +13,13 @@ internal data Reading { at: Moment, source: Text, value: Int }
 
 Reading is Ordered
 
-// Both ends are included.
-internal data Window { from: Moment, to: Moment }
+// The times that are fresh at `now`. Both ends are included.
+internal data Window { now: Moment, max_age: Duration? }
 
-fn Window.has(self, at: Moment) -> Bool { @from <= at <= @to }
+fn Window.starts_by(self, at: Moment) -> Bool { @max_age is not some(limit) or @now - at <= limit }
+fn Window.has(self, at: Moment) -> Bool { @starts_by(at) and at <= @now }
 
-// The sum is exact, since an i128 has room for as many Ints as memory does.
-pub data Total { count: Size, sum: i128 }
-
-internal type Timeline { blocks: List<Block> = [] }
+internal type Timeline { blocks: List<Block> }
 
 // A block always has a reading.
 type Block {
@@ -27,6 +27,8 @@ type Block {
   sum: i128,
   counts: Map<Text, Int>,  // How many of the readings each source has, if it has any.
 }
+
+internal fn Timeline.new() -> Timeline { Timeline { blocks: [] } }
 
 internal fn Timeline.is_empty(self) -> Bool { @blocks.is_empty() }
 
@@ -54,7 +56,8 @@ internal fn Timeline.remove(edit self, reading: Reading) {
   if @blocks[at].readings.is_empty() { _ = @blocks.remove(at) }
 }
 
-internal fn Timeline.total(self, window: Window) -> Total {
+// Returns none if the window has no readings.
+internal fn Timeline.total(self, window: Window) -> Total? {
   var count = 0, sum: i128 = 0
   for block in @blocks {
     if block.is_inside(window) {
@@ -70,7 +73,7 @@ internal fn Timeline.total(self, window: Window) -> Total {
     }
   }
 
-  Total { count, sum }
+  if count == 0 { none } else { Total { count, sum } }
 }
 
 // Counts the different sources in a window, but only as far as `enough`, since an exact count would
@@ -133,9 +136,9 @@ fn Block.first(self) -> read Reading { @readings[0] }
 fn Block.last(self) -> read Reading { @readings[@readings.size - 1] }
 
 fn Block.is_inside(self, window: Window) -> Bool {
-  window.from <= @first().at and @last().at <= window.to
+  window.starts_by(@first().at) and @last().at <= window.now
 }
 
 fn Block.overlaps(self, window: Window) -> Bool {
-  window.from <= @last().at and @first().at <= window.to
+  window.starts_by(@last().at) and @first().at <= window.now
 }

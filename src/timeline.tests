@@ -12,10 +12,11 @@ fn expect_same(timeline: Timeline, model: [Reading]) {
     past = model.filter(reading => reading.at <= day(to))
     expect timeline.latest(day(to)) == past.map(reading => reading.at).max()
     for from in -1..=to {
-      window = Window { from: day(from), to: day(to) }
+      window = Window { now: day(to), max_age: if from < 0 { none } else { day(to) - day(from) } }
       inside = past.filter(reading => reading.at >= day(from))
       sum = inside.sum(reading => i128(reading.value))
-      expect timeline.total(window) == Total { count: inside.size, sum }
+      expect timeline.total(window)
+        == if inside.is_empty() { none } else { Total { count: inside.size, sum } }
 
       sources = Set.of(inside.map(reading => reading.source)).size
       for enough in 0..=4 {
@@ -26,7 +27,7 @@ fn expect_same(timeline: Timeline, model: [Reading]) {
 }
 
 test "a timeline with tiny blocks agrees with a plain list" (steps: List<Step>) {
-  var timeline = Timeline {}, model = List<Reading>()
+  var timeline = Timeline(), model = List<Reading>()
   for step in steps {
     match step {
       :add(on, source, value) => {
@@ -44,7 +45,7 @@ test "a timeline with tiny blocks agrees with a plain list" (steps: List<Step>) 
 }
 
 test "a timeline with full-sized blocks agrees with a plain list as it fills and empties" {
-  var rng = random.new(1), timeline = Timeline {}, model = List<Reading>()
+  var rng = random.new(1), timeline = Timeline(), model = List<Reading>()
   for _ in 0..3000 {
     source = Source.all[rng.below(3)]
     reading = Reading { at: day(rng.below(5)), source: source.name, value: rng.below(3) }

@@ -1,0 +1,12 @@
+// What one or more observations add up to.
+
+// Values are whole numbers so that a removal undoes an addition exactly, as it wouldn't with
+// floats. An i128 has room for the sum of as many Ints as fit in memory.
+pub data Total { count: Int, sum: i128 } where count >= 1
+
+// The mean of some Ints always fits in one.
+pub fn Total.mean(self, rounding: Round = :half_even) -> Int {
+  Int(@sum.div_round(@count, rounding) else panic("a total's count isn't 0"))
+}
+
+pub fn Total.float_mean(self) -> F64 { F64(@sum) / F64(@count) }

@@ -1,0 +1,5 @@
+test "a mean rounds as it's asked to, and to even by default" {
+  total = Total { count: 2, sum: -5 }
+  expect total.mean() == -2 and total.mean(:floor) == -3 and total.float_mean() == -2.5
+  expect Total { count: 2, sum: 7 }.mean() == 4
+}
