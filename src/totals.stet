@@ -34,6 +34,34 @@ pub fn Totals.add(edit self, id: Str, take observation: Observation) fails Probl
   @observations[id] = observation
 }
 
+// Takes an observation out of every level and returns it, or returns none if the id isn't in use.
+pub fn Totals.remove(edit self, id: Str) -> ignorable Observation? {
+  observation = try @observations.swap_remove(id)
+  scopes = @ladder.scopes_of(observation.key) catch _ {
+    panic("the key was accepted once, and hierarchies only grow")
+  }
+
+  for scope in scopes {
+    edit timeline = @timelines[scope]
+    timeline.remove(observation.reading())
+    if timeline.is_empty() { @timelines.swap_remove(scope) }
+  }
+
+  observation
+}
+
+// Removes the observations that match, and returns how many did. Nothing is removed just for being
+// old, so a long-running program frees its memory with this.
+pub fn Totals.remove_where(edit self, matches: fn(Observation) -> Bool) -> ignorable Size {
+  var ids = List<Text>()
+  for id, observation in @observations {
+    if matches(observation) { ids.push(id) }
+  }
+
+  for id in ids { @remove(id) }
+  ids.size
+}
+
 // Adds a name at a tier, followed by the names above it.
 pub fn Totals.add_path(edit self, tier: Str, path: [Text]) fails Problem {
   @ladder.add_path(tier, path)

@@ -112,3 +112,39 @@ test "a stop holds against any evidence, until it's lifted" {
   table.lift_stop(scope)
   expect found(table.lookup(["milk", "Leeds"], day(5))) == (0, Total { count: 3, sum: 200 })
 }
+
+test "removing an observation restores the earlier answer, and frees its id" {
+  var table = stocked()
+  before = table.lookup(["brie", "York"], day(9))
+  table.add("5", seen("brie", "York", 320, "bo", 9))
+  expect found(table.lookup(["brie", "York"], day(9))) == (0, Total { count: 2, sum: 620 })
+
+  expect table.remove("5") == seen("brie", "York", 320, "bo", 9)
+  expect table.remove("5") is none
+  expect table.lookup(["brie", "York"], day(9)) == before
+  table.add("5", seen("rye", "Bath", 1, "bo", 9))
+}
+
+test "a source counts until its last observation is removed" {
+  var table = stocked()
+  table.add("twin", seen("milk", "Leeds", 100, "bo", 5))
+  table.remove("2")
+  expect found(table.lookup(["milk", "Leeds"], day(5))) == (0, Total { count: 2, sum: 190 })
+  table.remove("twin")
+  expect reasons(table.lookup(["milk", "Leeds"], day(5)))[0] == :too_few_sources(1, 2)
+}
+
+test "removing the newest observation makes a scope as old as it was" {
+  var table = stocked()
+  table.add("5", seen("milk", "Leeds", 1, "bo", 20))
+  table.remove("5")
+  expect reasons(table.lookup(["milk", "Leeds"], day(20)))[0] == :too_old(24h * 15)
+}
+
+test "remove_where takes out just what matches, and leaves nothing behind" {
+  var table = stocked()
+  expect table.remove_where(observation => observation.source == "ann") == 2
+  expect found(table.lookup(["milk", "Leeds"], day(5))) == (2, Total { count: 2, sum: 310 })
+  expect table.remove_where(_ => true) == 2
+  expect table == prices()
+}
