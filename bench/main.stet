@@ -1,0 +1,84 @@
+// Times a table of observations. It takes how many to add, which is a million by default.
+
+import random
+import widen { Hierarchy, Ladder, Level, Observation, Totals }
+
+const products = 10_000
+const towns = 1000
+const lookups = 20_000
+const year = 24h * 365
+
+fn ladder() -> Ladder {
+  Ladder(
+    [
+      Hierarchy(["product", "category"], List.filled_by(products, n => ["p{n}", "c{n % 100}"])),
+      Hierarchy(["town", "region"], List.filled_by(towns, n => ["t{n}", "r{n % 10}"])),
+    ],
+    [
+      Level { keeps: ["product", "town"], min_sources: 3, max_age: 24h * 30 },
+      Level { keeps: ["product", "region"], min_sources: 3, max_age: 24h * 30 },
+      Level { keeps: ["category", "region"], min_sources: 3, max_age: 24h * 90 },
+      Level { keeps: [], min_sources: 3, max_age: 24h * 300 },
+    ],
+  )
+}
+
+fn random_key(edit rng: random.Rng) -> List<Text> {
+  ["p{rng.below(products)}", "t{rng.below(towns)}"]
+}
+
+fn report(job: Str, times: Int, start: MonotonicTime) {
+  micros = F64((Clock.monotonic() - start).micros()) / F64(times)
+  Console.print("  {job}: {micros.to_fixed(1)} µs each")
+}
+
+fn run(count: Int, sources: Int) {
+  Console.print(
+    "{count} observations in random order, from {sources.with_noun("source", "sources")}"
+  )
+  var rng = random.new(1), table = Totals(ladder())
+  now = Moment.epoch() + year
+
+  var start = Clock.monotonic()
+  for id in 0..count {
+    table.add("{id}", Observation {
+      key: random_key(edit rng),
+      value: rng.below(1000),
+      source: "s{rng.below(sources)}",
+      at: now - 1s * rng.below(year.seconds()),
+    })
+  }
+
+  report("add", count, start)
+
+  start = Clock.monotonic()
+  var misses = 0
+  for _ in 0..lookups {
+    misses += table.lookup(random_key(edit rng), now).misses.size
+  }
+
+  report("lookup, with {(F64(misses) / F64(lookups)).to_fixed(1)} misses", lookups, start)
+
+  start = Clock.monotonic()
+  misses = 0
+  for _ in 0..lookups { misses += table.lookup(["new", "new"], now).misses.size }
+  report("lookup at the widest level, with {misses / lookups} misses", lookups, start)
+
+  start = Clock.monotonic()
+  report("remove", table.remove_where(_ => true), start)
+}
+
+fn main() -> u8 {
+  args = Env.args()
+  count = if args.first() is some(arg) { arg.to_int() } else { 1_000_000 }
+  if count is not some(n) or n < 1 {
+    Log.line("the argument is how many observations to add")
+    return 2
+  }
+
+  run(n, 50_000)
+
+  // One source is the worst case for a lookup, since the search for a second never ends early.
+  run(n, 1)
+  0
+}
