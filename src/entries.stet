@@ -4,7 +4,8 @@ import ./answer { Answer }
 import ./ladder { Ladder, Level }
 import ./problem { Problem }
 import ./scope { Scope }
-import ./search { Verdict, climb, shortfall }
+import ./search { Verdict, climb }
+import ./window { Window }
 
 // Its age is counted from `at`.
 pub data Entry<V> { value: V, at: Moment, sources: Set<Text> = Set() }
@@ -51,8 +52,14 @@ pub fn Entries.lookup(self, key: [Text], now: Moment) -> Answer<V> fails Problem
 
 fn Entries.judge(self, level: Level, scope: Scope, now: Moment) -> Verdict<V> {
   entry = @entries.get(scope) else return :falls_short(:no_entry)
-  match shortfall(level, now - entry.at, entry.sources.size) {
-    some(reason) => :falls_short(reason)
-    none => :qualifies(entry.value)
+  window = Window { now, max_age: level.max_age }
+  if not window.has(entry.at) {
+    return :falls_short(if entry.at > now { :in_future } else { :too_old(now - entry.at) })
   }
+
+  if entry.sources.size < level.min_sources {
+    return :falls_short(:too_few_sources(entry.sources.size, level.min_sources))
+  }
+
+  :qualifies(entry.value)
 }

@@ -7,15 +7,6 @@ import ./scope { Scope }
 // What a table makes of one scope at one level.
 internal type Verdict<V> = qualifies(V) | falls_short(Reason)
 
-// Returns why evidence of this age, from this many sources, won't do for a level, or none if it
-// will.
-internal fn shortfall(level: Level, age: Duration, sources: Size) -> Reason? {
-  if age < 0s { return :in_future }
-  if level.max_age is some(limit) and age > limit { return :too_old(age) }
-  if sources < level.min_sources { return :too_few_sources(sources, level.min_sources) }
-  none
-}
-
 internal fn climb<V: Owned>(
   ladder: Ladder,
   key: [Text],

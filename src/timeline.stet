@@ -4,6 +4,7 @@
 // blocks at the ends of its window, and an edit only moves the readings of one block.
 
 import ./total { Total }
+import ./window { Window }
 
 // A block is split in two when it grows past this.
 const block_limit = 512
@@ -12,12 +13,6 @@ const block_limit = 512
 internal data Reading { at: Moment, source: Text, value: Int }
 
 Reading is Ordered
-
-// The times that are fresh at `now`. Both ends are included.
-internal data Window { now: Moment, max_age: Duration? }
-
-fn Window.starts_by(self, at: Moment) -> Bool { @max_age is not some(limit) or @now - at <= limit }
-fn Window.has(self, at: Moment) -> Bool { @starts_by(at) and at <= @now }
 
 internal type Timeline { blocks: List<Block> }
 

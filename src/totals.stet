@@ -4,9 +4,10 @@ import ./answer { Answer }
 import ./ladder { Ladder, Level }
 import ./problem { Problem }
 import ./scope { Scope }
-import ./search { Verdict, climb, shortfall }
-import ./timeline { Reading, Timeline, Window }
+import ./search { Verdict, climb }
+import ./timeline { Reading, Timeline }
 import ./total { Total }
+import ./window { Window }
 
 // The key has a name from the narrowest tier of each hierarchy, in their order.
 pub data Observation { key: List<Text>, value: Int, source: Text, at: Moment }
@@ -85,14 +86,18 @@ pub fn Totals.lookup(self, key: [Text], now: Moment) -> Answer<Total> fails Prob
 
 fn Totals.judge(self, level: Level, scope: Scope, now: Moment) -> Verdict<Total> {
   timeline = @timelines.get(scope) else return :falls_short(:no_entry)
-  latest = timeline.latest(now) else return :falls_short(:in_future)
-
   window = Window { now, max_age: level.max_age }
-  sources = timeline.count_sources(window, level.min_sources)
-  match shortfall(level, now - latest, sources) {
-    some(reason) => :falls_short(reason)
-    none => :qualifies(timeline.total(window) else panic("the latest reading is in the window"))
+  total = timeline.total(window) else {
+    latest = timeline.latest(now) else return :falls_short(:in_future)
+    return :falls_short(:too_old(now - latest))
   }
+
+  sources = timeline.count_sources(window, level.min_sources)
+  if sources < level.min_sources {
+    return :falls_short(:too_few_sources(sources, level.min_sources))
+  }
+
+  :qualifies(total)
 }
 
 fn Observation.reading(self) -> Reading { Reading { at: @at, source: @source, value: @value } }
