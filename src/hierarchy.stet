@@ -24,6 +24,7 @@ pub fn Hierarchy.new(tiers: [Text], paths: [List<Text>] = []) -> Hierarchy fails
 // Adds a name at a tier, followed by the names above it. Any of them may be known already.
 pub fn Hierarchy.add_path(edit self, tier: Str, path: [Text]) fails Problem {
   claim if fails { identical(self, old self) }
+  claim @extends(old self)
 
   start = @depth_of(tier) else fail :unknown_tier(tier)
   expected = @tiers.size - start
@@ -53,12 +54,35 @@ internal fn Hierarchy.knows(self, depth: Size, name: Str) -> Bool {
 
 // Returns what a name of the narrowest tier is called at a depth, or none if it isn't known.
 internal fn Hierarchy.generalize(self, name: Str, depth: Size) -> Text? {
+  claim every group: Text { @is_under(name, depth, group) == (result == group) }
+
   if depth == 0 {
     return if @knows(0, name) { Text(name) } else { none }
   }
 
   above = try @ancestors[0].get(name)
   above[depth - 1]
+}
+
+// Whether a name of the narrowest tier generalizes to `group` at a depth.
+internal spec fn Hierarchy.is_under(self, name: Str, depth: Int, group: Str) -> Bool {
+  above = @ancestors.first()?.get(name)
+  if depth == 0 {
+    name == group and (@tiers.size == 1 or above is not none)
+  } else {
+    above is some(names) and names.get(depth - 1) is some(found) and found == group
+  }
+}
+
+// Whether every name that was known before still has the same groups.
+internal spec fn Hierarchy.extends(self, before: Hierarchy) -> Bool {
+  @tiers == before.tiers and every name: Text {
+    every depth: Size {
+      every group: Text {
+        if before.is_under(name, depth, group) { @is_under(name, depth, group) }
+      }
+    }
+  }
 }
 
 internal fn first_repeat(names: [Text]) -> Text? {

@@ -49,6 +49,9 @@ pub fn Ladder.new(take hierarchies: List<Hierarchy>, take levels: List<Level>) -
 
 // Adds a path to the hierarchy that has this tier.
 pub fn Ladder.add_path(edit self, tier: Str, path: [Text]) fails Problem {
+  claim if fails { identical(self, old self) }
+  claim @extends(old self)
+
   position = position_of(@hierarchies, tier)
   @hierarchies[position.part].add_path(tier, path)
 }
@@ -72,8 +75,12 @@ internal fn Ladder.check_key(self, key: [Text]) fails Problem {
 }
 
 internal fn Ladder.widen(self, key: [Text], level: Size) -> Widened {
+  claim every scope: Scope { @widens_to(key, level, scope) == (result == :scope(scope)) }
+
   var labels = List<Label>()
-  for position in @kept[level] {
+  for at, position in @kept[level] {
+    invariant labels.size == at and every i in 0..at { @is_label(key, @kept[level][i], labels[i]) }
+
     hierarchy = @hierarchies[position.part]
     name = hierarchy.generalize(key[position.part], position.depth)
       else return :unknown(Label { tier: hierarchy.tiers[0], name: key[position.part] })
@@ -86,6 +93,12 @@ internal fn Ladder.widen(self, key: [Text], level: Size) -> Widened {
 
 // Returns the key's scope at every level. One that several levels share is listed once.
 internal fn Ladder.scopes_of(self, key: [Text]) -> List<Scope> fails Problem {
+  claim if succeeds {
+    @places(key)
+      and result.all_distinct(scope => scope)
+      and every scope: Scope { result.has(scope) == @covers(scope, key) }
+  }
+
   @check_key(key)
 
   var scopes = List<Scope>()
@@ -137,4 +150,42 @@ fn positions_of(hierarchies: [Hierarchy], tiers: [Text]) -> List<Position> fails
 
   positions.sort_by(position => position.part)
   positions
+}
+
+// The claims are written in terms of these definitions, which are never compiled.
+
+// Whether this is the key's scope at a level.
+internal spec fn Ladder.widens_to(self, key: [Text], level: Int, scope: Scope) -> Bool {
+  @kept.get(level) is some(positions)
+    and scope.labels.size == positions.size
+    and every i in 0..positions.size { @is_label(key, positions[i], scope.labels[i]) }
+}
+
+spec fn Ladder.is_label(self, key: [Text], position: Position, label: Label) -> Bool {
+  @hierarchies.get(position.part) is some(hierarchy)
+    and key.get(position.part) is some(name)
+    and hierarchy.tiers.get(position.depth) is some(tier)
+    and tier == label.tier
+    and hierarchy.is_under(name, position.depth, label.name)
+}
+
+// Whether this is the key's scope at any level.
+internal spec fn Ladder.covers(self, scope: Scope, key: [Text]) -> Bool {
+  any level in 0..@levels.size { @widens_to(key, level, scope) }
+}
+
+// Whether the key has a scope at every level.
+internal spec fn Ladder.places(self, key: [Text]) -> Bool {
+  every level in 0..@levels.size {
+    any scope: Scope { @widens_to(key, level, scope) }
+  }
+}
+
+// Whether every key that had a scope at each level before still has just those scopes.
+internal spec fn Ladder.extends(self, before: Ladder) -> Bool {
+  every key: List<Text> {
+    if before.places(key) {
+      @places(key) and every scope: Scope { @covers(scope, key) == before.covers(scope, key) }
+    }
+  }
 }
