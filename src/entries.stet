@@ -4,13 +4,16 @@ import ./answer { Answer }
 import ./ladder { Ladder, Level }
 import ./problem { Problem }
 import ./scope { Scope }
-import ./search { Verdict, climb }
+import ./search { Verdict, climb, is_first_that_decides }
 import ./window { Window }
 
 // Its age is counted from `at`.
 pub data Entry<V> { value: V, at: Moment, sources: Set<Text> = Set() }
 
 pub type Entries<V: Owned + Copy> { pub readonly ladder: Ladder, entries: Map<Scope, Entry<V>> }
+  claim every pub method {
+    if fails { identical(self, old self) }
+  }
 
 pub fn Entries.new(take ladder: Ladder) -> Entries<V> { Entries { ladder, entries: Map() } }
 
@@ -46,11 +49,23 @@ pub fn Entries.lift_stop(edit self, scope: Scope) -> ignorable Text? fails Probl
 
 // The key has a name from the narrowest tier of each hierarchy, in their order.
 pub fn Entries.lookup(self, key: [Text], now: Moment) -> Answer<V> fails Problem {
+  claim fails == (key.size != @ladder.hierarchies.size)
+  claim if succeeds {
+    is_first_that_decides(
+      result,
+      @ladder,
+      key,
+      (level, scope, verdict) => @bears_out(level, scope, now, verdict),
+    )
+  }
+
   @ladder.check_key(key)
   climb(@ladder, key, (level, scope) => @judge(level, scope, now))
 }
 
 fn Entries.judge(self, level: Level, scope: Scope, now: Moment) -> Verdict<V> {
+  claim @bears_out(level, scope, now, result)
+
   entry = @entries.get(scope) else return :falls_short(:no_entry)
   window = Window { now, max_age: level.max_age }
   if not window.has(entry.at) {
@@ -62,4 +77,25 @@ fn Entries.judge(self, level: Level, scope: Scope, now: Moment) -> Verdict<V> {
   }
 
   :qualifies(entry.value)
+}
+
+// Whether a verdict is true of a scope's entry. Just one verdict ever is.
+spec fn Entries.bears_out(
+  self,
+  level: Level,
+  scope: Scope,
+  now: Moment,
+  verdict: Verdict<V>,
+) -> Bool {
+  entry = @entries.get(scope) else return verdict is :falls_short(:no_entry)
+  is_fresh = Window { now, max_age: level.max_age }.has(entry.at)
+  match verdict {
+    :qualifies(value) =>
+      is_fresh and entry.sources.size >= level.min_sources and identical(value, entry.value)
+    :falls_short(:in_future) => entry.at > now
+    :falls_short(:too_old(age)) => not is_fresh and entry.at <= now and age == now - entry.at
+    :falls_short(:too_few_sources(found, needed)) =>
+      is_fresh and found == entry.sources.size and needed == level.min_sources and found < needed
+    :falls_short(:no_entry | :unknown_name(_)) => false
+  }
 }

@@ -58,11 +58,31 @@ pub fn Ladder.add_path(edit self, tier: Str, path: [Text]) fails Problem {
 
 // Ends every search that reaches this scope, whatever evidence is there. A stop never expires.
 pub fn Ladder.stop(edit self, scope: Scope, take note: Text) fails Problem {
+  claim if fails { identical(self, old self) }
+  claim if succeeds {
+    every other: Scope {
+      @stop_at(other)
+        == if other == (old self).resolve(scope) { old note } else { (old self).stop_at(other) }
+    }
+  }
+
+  claim identical(self, Ladder { ..old self, stops: @stops })
+
   @stops.put(@resolve(scope), note)
 }
 
 // Returns the stop's note, or none if there was no stop.
 pub fn Ladder.lift_stop(edit self, scope: Scope) -> ignorable Text? fails Problem {
+  claim if fails { identical(self, old self) }
+  claim if succeeds {
+    every other: Scope {
+      @stop_at(other)
+        == if other == (old self).resolve(scope) { none } else { (old self).stop_at(other) }
+    }
+  }
+
+  claim identical(self, Ladder { ..old self, stops: @stops })
+
   @stops.swap_remove(@resolve(scope))
 }
 

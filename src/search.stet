@@ -12,6 +12,13 @@ internal fn climb<V: Owned>(
   key: [Text],
   judge: pure fn(Level, Scope) -> Verdict<V>,
 ) -> Answer<V> {
+  claim is_first_that_decides(
+    result,
+    ladder,
+    key,
+    (level, scope, verdict) => identical(verdict, judge(level, scope)),
+  )
+
   var misses = List<Miss>()
   for level in 0..ladder.levels.size {
     match take attempt(ladder, key, level, judge) {
@@ -41,5 +48,39 @@ fn attempt<V: Owned>(
   match take judge(ladder.levels[level], scope) {
     :qualifies(value) => :ends(:found(Found { level, scope, value }))
     :falls_short(reason) => :misses(Miss { level, scope, reason })
+  }
+}
+
+// Whether an answer is the right one, given a table's test of whether a verdict is true.
+internal spec fn is_first_that_decides<V: Owned>(
+  answer: Answer<V>,
+  ladder: Ladder,
+  key: [Text],
+  is_true: fn(Level, Scope, Verdict<V>) -> Bool,
+) -> Bool {
+  last = answer.misses.size
+  if last > ladder.levels.size { return false }
+
+  // Each earlier level has a miss with a true reason, and none of them has a stop.
+  earlier_ones_missed = every level, miss in answer.misses {
+    miss.level == level and match miss.scope {
+      some(scope) => ladder.widens_to(key, level, scope)
+        and ladder.stop_at(scope) is none
+        and is_true(ladder.levels[level], scope, :falls_short(miss.reason))
+      none => miss.reason is :unknown_name(_)
+        and every scope: Scope { not ladder.widens_to(key, level, scope) }
+    }
+  }
+
+  earlier_ones_missed and match answer.outcome {
+    :found(found) => found.level == last
+      and last < ladder.levels.size
+      and ladder.widens_to(key, last, found.scope)
+      and ladder.stop_at(found.scope) is none
+      and is_true(ladder.levels[last], found.scope, :qualifies(found.value))
+    :stopped(stop) => stop.level == last
+      and ladder.widens_to(key, last, stop.scope)
+      and ladder.stop_at(stop.scope) == stop.note
+    :exhausted => last == ladder.levels.size
   }
 }
