@@ -22,13 +22,27 @@ type Block {
   sum: i128,
   counts: Map<Text, Int>,  // How many of the readings each source has, if it has any.
 }
+  claim in_time_order(@readings)
+  claim @sum == @readings.sum(reading => reading.value)
+  claim every source: Text {
+    (@counts.get(source) else 0) == @readings.count(reading => reading.source == source)
+  }
+  claim every _, count in @counts { count > 0 }
 
-internal fn Timeline.new() -> Timeline { Timeline { blocks: [] } }
+internal fn Timeline.new() -> Timeline {
+  claim every measure: Measure { result.tally(measure) == 0 }
+
+  Timeline { blocks: [] }
+}
 
 internal fn Timeline.is_empty(self) -> Bool { @blocks.is_empty() }
 
 // Only tests pass a limit.
 internal fn Timeline.add(edit self, take reading: Reading, limit: Size = block_limit) {
+  claim every measure: Measure {
+    @tally(measure) == (old self).tally(measure) + measure.of(old reading)
+  }
+
   if @blocks.is_empty() {
     @blocks.push(Block.of([reading]))
     return
@@ -46,6 +60,10 @@ internal fn Timeline.add(edit self, take reading: Reading, limit: Size = block_l
 
 // Takes out one copy of a reading, which has to be there.
 internal fn Timeline.remove(edit self, reading: Reading) {
+  claim every measure: Measure {
+    @tally(measure) == (old self).tally(measure) - measure.of(reading)
+  }
+
   at = @first_block_reaching(reading)
   @blocks[at].remove(reading)
   if @blocks[at].readings.is_empty() { _ = @blocks.remove(at) }
@@ -53,8 +71,14 @@ internal fn Timeline.remove(edit self, reading: Reading) {
 
 // Returns none if the window has no readings.
 internal fn Timeline.total(self, window: Window) -> Total? {
+  claim (result?.count else 0) == @tally(:count(window))
+  claim if result is some(total) { total.sum == @tally(:sum(window)) }
+
   var count = 0, sum: i128 = 0
-  for block in @blocks {
+  for at, block in @blocks {
+    invariant count == @blocks[..at].sum(each => each.tally(:count(window)))
+    invariant sum == @blocks[..at].sum(each => each.tally(:sum(window)))
+
     if block.is_inside(window) {
       count += block.readings.size
       sum += block.sum
@@ -103,6 +127,9 @@ fn Timeline.first_block_reaching(self, reading: Reading) -> Size {
 }
 
 fn Block.of(take readings: List<Reading>) -> Block {
+  proved require in_time_order(readings)
+  claim result.readings == old readings
+
   var sum: i128 = 0, counts = Map<Text, Int>()
   for reading in readings {
     sum += reading.value
@@ -113,6 +140,10 @@ fn Block.of(take readings: List<Reading>) -> Block {
 }
 
 fn Block.add(edit self, take reading: Reading) {
+  claim every measure: Measure {
+    @tally(measure) == (old self).tally(measure) + measure.of(old reading)
+  }
+
   @sum += reading.value
   @counts.increment(reading.source)
   at = @readings.partition_point(each => each <= reading)
@@ -120,6 +151,10 @@ fn Block.add(edit self, take reading: Reading) {
 }
 
 fn Block.remove(edit self, reading: Reading) {
+  claim every measure: Measure {
+    @tally(measure) == (old self).tally(measure) - measure.of(reading)
+  }
+
   at = @readings.partition_point(each => each < reading)
   if @readings.remove(at) != reading { panic("only a reading that was added is removed") }
   @sum -= reading.value
@@ -136,4 +171,30 @@ fn Block.is_inside(self, window: Window) -> Bool {
 
 fn Block.overlaps(self, window: Window) -> Bool {
   window.starts_by(@last().at) and @first().at <= window.now
+}
+
+// The claims are written in terms of these definitions, which are never compiled.
+
+// Each of the things that a lookup adds up, so that one claim can cover them all.
+internal type Measure = count(Window) | sum(Window) | count_from(Text, Window)
+
+// What one reading adds to a measure.
+internal spec fn Measure.of(self, reading: Reading) -> Int {
+  match self {
+    :count(window) => Int(window.has(reading.at))
+    :sum(window) => if window.has(reading.at) { reading.value } else { 0 }
+    :count_from(source, window) => Int(window.has(reading.at) and reading.source == source)
+  }
+}
+
+internal spec fn Timeline.tally(self, measure: Measure) -> Int {
+  @blocks.sum(block => block.tally(measure))
+}
+
+spec fn Block.tally(self, measure: Measure) -> Int { @readings.sum(reading => measure.of(reading)) }
+
+spec fn in_time_order(readings: [Reading]) -> Bool {
+  every j in 0..readings.size {
+    every i in 0..j { readings[i].at <= readings[j].at }
+  }
 }
