@@ -15,8 +15,11 @@ internal data Reading { at: Moment, source: Text, value: Int }
 Reading is Ordered
 
 internal type Timeline { blocks: List<Block> }
+  claim every block in @blocks { block.readings.size > 0 }
+  claim every j in 0..@blocks.size {
+    every i in 0..j { @blocks[i].is_before(@blocks[j]) }
+  }
 
-// A block always has a reading.
 type Block {
   readings: List<Reading>,
   sum: i128,
@@ -35,7 +38,14 @@ internal fn Timeline.new() -> Timeline {
   Timeline { blocks: [] }
 }
 
-internal fn Timeline.is_empty(self) -> Bool { @blocks.is_empty() }
+internal fn Timeline.is_empty(self) -> Bool {
+  claim result == (@tally(:all) == 0)
+  claim if result {
+    every measure: Measure { @tally(measure) == 0 }
+  }
+
+  @blocks.is_empty()
+}
 
 // Only tests pass a limit.
 internal fn Timeline.add(edit self, take reading: Reading, limit: Size = block_limit) {
@@ -50,12 +60,15 @@ internal fn Timeline.add(edit self, take reading: Reading, limit: Size = block_l
 
   at = min(@first_block_reaching(reading), @blocks.size - 1)
   @blocks[at].add(reading)
-  if @blocks[at].readings.size > limit {
-    var lower = @blocks.remove(at).readings
-    upper = lower.split_off(lower.size / 2)
-    @blocks.insert(at, Block.of(lower))
-    @blocks.insert(at + 1, Block.of(upper))
-  }
+  if @blocks[at].readings.size > limit { @split(at) }
+}
+
+fn Timeline.split(edit self, at: Size) {
+  proved require at < @blocks.size and @blocks[at].readings.size >= 2
+  claim every measure: Measure { @tally(measure) == (old self).tally(measure) }
+
+  upper = @blocks[at].split_off_upper_half()
+  @blocks.insert(at + 1, upper)
 }
 
 // Takes out one copy of a reading, which has to be there.
@@ -98,19 +111,41 @@ internal fn Timeline.total(self, window: Window) -> Total? {
 // Counts the different sources in a window, but only as far as `enough`, since an exact count would
 // have to visit every source.
 internal fn Timeline.count_sources(self, window: Window, enough: Size) -> Size {
-  var seen = Set<Str>()
-  for block in @blocks {
-    if block.is_inside(window) {
-      for source, _ in block.counts {
-        if seen.size == enough { return enough }
-        seen.add(source)
-      }
-    } else if block.overlaps(window) {
-      for reading in block.readings {
-        if seen.size == enough { return enough }
-        if window.has(reading.at) { seen.add(reading.source) }
+  claim every sources: Set<Text> {
+    if every source: Text { sources.has(source) == @has_source(source, window) } {
+      result == min(sources.size, enough)
+    }
+  }
+
+  var seen = Set<Text>()
+  for at, block in @blocks {
+    invariant seen.size <= enough
+    invariant every source in seen {
+      any i in 0..at { @blocks[i].has_source(source, window) }
+    }
+
+    invariant seen.size == enough or every source: Text {
+      every i in 0..at {
+        if @blocks[i].has_source(source, window) { seen.has(source) }
       }
     }
+
+    if seen.size == enough { break }
+    block.collect_sources(window, enough, edit seen)
+  }
+
+  prove every source in seen { @has_source(source, window) }
+  prove seen.size == enough or every source: Text {
+    if @has_source(source, window) { seen.has(source) }
+  }
+
+  prove every sources: Set<Text> {
+    if every source: Text { sources.has(source) == @has_source(source, window) } {
+      seen.size == min(sources.size, enough)
+    }
+  } by {
+    pigeonhole(seen.keys(), source => source, sources.keys())
+    if seen.size < enough { pigeonhole(sources.keys(), source => source, seen.keys()) }
   }
 
   seen.size
@@ -118,6 +153,12 @@ internal fn Timeline.count_sources(self, window: Window, enough: Size) -> Size {
 
 // Returns the time of the newest reading that isn't after now.
 internal fn Timeline.latest(self, now: Moment) -> Moment? {
+  claim if result is some(at) { at <= now }
+  claim every max_age: Duration? {
+    (@tally(:count(Window { now, max_age })) > 0)
+      == (result is some(at) and Window { now, max_age }.has(at))
+  }
+
   block = try @blocks.get(@blocks.partition_point(each => each.first().at <= now) - 1)
   block.readings[block.readings.partition_point(reading => reading.at <= now) - 1].at
 }
@@ -140,6 +181,12 @@ fn Block.of(take readings: List<Reading>) -> Block {
 }
 
 fn Block.add(edit self, take reading: Reading) {
+  claim @readings.size == old @readings.size + 1
+  claim if old @readings.size > 0 {
+    @first().at == min((old self).first().at, old reading.at)
+      and @last().at == max((old self).last().at, old reading.at)
+  }
+
   claim every measure: Measure {
     @tally(measure) == (old self).tally(measure) + measure.of(old reading)
   }
@@ -162,6 +209,43 @@ fn Block.remove(edit self, reading: Reading) {
   if @counts[reading.source] == 0 { @counts.swap_remove(reading.source) }
 }
 
+fn Block.split_off_upper_half(edit self) -> Block {
+  proved require @readings.size >= 2
+  claim @is_before(result)
+  claim @first().at == (old self).first().at and result.last().at == (old self).last().at
+  claim every measure: Measure {
+    @tally(measure) + result.tally(measure) == (old self).tally(measure)
+  }
+
+  middle = @readings.size / 2
+  upper = Block.of(@readings[middle..])
+  self = Block.of(copy @readings[..middle])
+  upper
+}
+
+// Adds the sources that the block has in a window, until there are enough.
+fn Block.collect_sources(self, window: Window, enough: Size, edit seen: Set<Text>) {
+  proved require seen.size <= enough
+  claim seen.size <= enough
+  claim every source in old seen { seen.has(source) }
+  claim every source in seen { (old seen).has(source) or @has_source(source, window) }
+  claim seen.size == enough or every source: Text {
+    if @has_source(source, window) { seen.has(source) }
+  }
+
+  if @is_inside(window) {
+    for source, _ in @counts {
+      if seen.size == enough { return }
+      seen.add(source)
+    }
+  } else if @overlaps(window) {
+    for reading in @readings {
+      if seen.size == enough { return }
+      if window.has(reading.at) { seen.add(reading.source) }
+    }
+  }
+}
+
 fn Block.first(self) -> read Reading { @readings[0] }
 fn Block.last(self) -> read Reading { @readings[@readings.size - 1] }
 
@@ -176,11 +260,12 @@ fn Block.overlaps(self, window: Window) -> Bool {
 // The claims are written in terms of these definitions, which are never compiled.
 
 // Each of the things that a lookup adds up, so that one claim can cover them all.
-internal type Measure = count(Window) | sum(Window) | count_from(Text, Window)
+internal type Measure = all | count(Window) | sum(Window) | count_from(Text, Window)
 
 // What one reading adds to a measure.
 internal spec fn Measure.of(self, reading: Reading) -> Int {
   match self {
+    :all => 1
     :count(window) => Int(window.has(reading.at))
     :sum(window) => if window.has(reading.at) { reading.value } else { 0 }
     :count_from(source, window) => Int(window.has(reading.at) and reading.source == source)
@@ -192,6 +277,20 @@ internal spec fn Timeline.tally(self, measure: Measure) -> Int {
 }
 
 spec fn Block.tally(self, measure: Measure) -> Int { @readings.sum(reading => measure.of(reading)) }
+
+spec fn Timeline.has_source(self, source: Str, window: Window) -> Bool {
+  @tally(:count_from(source, window)) > 0
+}
+
+spec fn Block.has_source(self, source: Str, window: Window) -> Bool {
+  claim result == (@tally(:count_from(source, window)) > 0)
+
+  any reading in @readings { reading.source == source and window.has(reading.at) }
+}
+
+spec fn Block.is_before(self, other: Block) -> Bool {
+  @readings.last() is some(last) and other.readings.first() is some(first) and last.at <= first.at
+}
 
 spec fn in_time_order(readings: [Reading]) -> Bool {
   every j in 0..readings.size {
