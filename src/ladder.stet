@@ -113,6 +113,7 @@ internal fn Ladder.widen(self, key: [Text], level: Size) -> Widened {
 
 // Returns the key's scope at every level. One that several levels share is listed once.
 internal fn Ladder.scopes_of(self, key: [Text]) -> List<Scope> fails Problem {
+  claim succeeds == (key.size == @hierarchies.size and @places(key))
   claim if succeeds {
     @places(key)
       and result.all_distinct(scope => scope)

@@ -4,8 +4,8 @@ import ./answer { Answer }
 import ./ladder { Ladder, Level }
 import ./problem { Problem }
 import ./scope { Scope }
-import ./search { Verdict, climb }
-import ./timeline { Reading, Timeline }
+import ./search { Verdict, climb, is_first_that_decides }
+import ./timeline { Measure, Reading, Timeline }
 import ./total { Total }
 import ./window { Window }
 
@@ -19,6 +19,19 @@ pub type Totals {
   // A scope only has a timeline while it has an observation.
   timelines: Map<Scope, Timeline>,
 }
+  // An observation counts once in each of its key's scopes, of which it has one at every level,
+  // and nothing else counts.
+  claim every _, observation in @observations { @ladder.places(observation.key) }
+  claim every scope: Scope {
+    every measure: Measure {
+      tally(@timelines, scope, measure) == observed(@observations, @ladder, scope, measure)
+    }
+  }
+  claim every _, timeline in @timelines { timeline.tally(:all) > 0 }
+
+  claim every pub method {
+    if fails { identical(self, old self) }
+  }
 
 pub fn Totals.new(take ladder: Ladder) -> Totals {
   Totals { ladder, observations: Map(), timelines: Map() }
@@ -26,9 +39,31 @@ pub fn Totals.new(take ladder: Ladder) -> Totals {
 
 // An id that's in use is refused, so an observation that's delivered twice still counts once.
 pub fn Totals.add(edit self, id: Str, take observation: Observation) fails Problem {
+  claim succeeds
+    == (not (old @observations).has(id)
+      and (old observation).key.size == @ladder.hierarchies.size
+      and @ladder.places((old observation).key))
+  claim identical(@ladder, old @ladder)
+  claim if succeeds {
+    every other: Text {
+      @observations.get(other)
+        == if other == id { old observation } else { (old @observations).get(other) }
+    }
+  }
+
   if @observations.has(id) { fail :repeated_id(id) }
 
-  for scope in @ladder.scopes_of(observation.key) {
+  scopes = @ladder.scopes_of(observation.key)
+  for at, scope in scopes {
+    invariant every _, timeline in @timelines { timeline.tally(:all) > 0 }
+    invariant every other: Scope {
+      every measure: Measure {
+        tally(@timelines, other, measure)
+          == tally(old @timelines, other, measure)
+            + if scopes[..at].has(other) { measure.of(observation.reading()) } else { 0 }
+      }
+    }
+
     @timelines.get_or_insert(scope, Timeline()).add(observation.reading())
   }
 
@@ -37,12 +72,27 @@ pub fn Totals.add(edit self, id: Str, take observation: Observation) fails Probl
 
 // Takes an observation out of every level and returns it, or returns none if the id isn't in use.
 pub fn Totals.remove(edit self, id: Str) -> ignorable Observation? {
+  claim result == (old @observations).get(id)
+  claim identical(@ladder, old @ladder)
+  claim every other: Text {
+    @observations.get(other) == if other == id { none } else { (old @observations).get(other) }
+  }
+
   observation = try @observations.swap_remove(id)
   scopes = @ladder.scopes_of(observation.key) catch _ {
     panic("the key was accepted once, and hierarchies only grow")
   }
 
-  for scope in scopes {
+  for at, scope in scopes {
+    invariant every _, timeline in @timelines { timeline.tally(:all) > 0 }
+    invariant every other: Scope {
+      every measure: Measure {
+        tally(@timelines, other, measure)
+          == tally(old @timelines, other, measure)
+            - if scopes[..at].has(other) { measure.of(observation.reading()) } else { 0 }
+      }
+    }
+
     edit timeline = @timelines[scope]
     timeline.remove(observation.reading())
     if timeline.is_empty() { @timelines.swap_remove(scope) }
@@ -80,11 +130,23 @@ pub fn Totals.lift_stop(edit self, scope: Scope) -> ignorable Text? fails Proble
 
 // At each level, only the observations that are fresh count, toward the sources and the total.
 pub fn Totals.lookup(self, key: [Text], now: Moment) -> Answer<Total> fails Problem {
+  claim fails == (key.size != @ladder.hierarchies.size)
+  claim if succeeds {
+    is_first_that_decides(
+      result,
+      @ladder,
+      key,
+      (level, scope, verdict) => @bears_out(level, scope, now, verdict),
+    )
+  }
+
   @ladder.check_key(key)
   climb(@ladder, key, (level, scope) => @judge(level, scope, now))
 }
 
 fn Totals.judge(self, level: Level, scope: Scope, now: Moment) -> Verdict<Total> {
+  claim @bears_out(level, scope, now, result)
+
   timeline = @timelines.get(scope) else return :falls_short(:no_entry)
   window = Window { now, max_age: level.max_age }
   total = timeline.total(window) else {
@@ -101,3 +163,68 @@ fn Totals.judge(self, level: Level, scope: Scope, now: Moment) -> Verdict<Total>
 }
 
 fn Observation.reading(self) -> Reading { Reading { at: @at, source: @source, value: @value } }
+
+// The claims are written in terms of these definitions, which are never compiled.
+
+// A measure of a scope, worked out from the observations themselves.
+spec fn observed(
+  observations: Map<Text, Observation>,
+  ladder: Ladder,
+  scope: Scope,
+  measure: Measure,
+) -> Int {
+  observations.values().sum(each => if ladder.covers(scope, each.key) {
+    measure.of(Reading { at: each.at, source: each.source, value: each.value })
+  } else {
+    0
+  })
+}
+
+// The same, as it's kept.
+spec fn tally(timelines: Map<Scope, Timeline>, scope: Scope, measure: Measure) -> Int {
+  if timelines.get(scope) is some(timeline) { timeline.tally(measure) } else { 0 }
+}
+
+spec fn Totals.measure(self, scope: Scope, measure: Measure) -> Int {
+  observed(@observations, @ladder, scope, measure)
+}
+
+// Whether these are the sources of a scope's observations in a window.
+spec fn Totals.are_sources(self, sources: Set<Text>, scope: Scope, window: Window) -> Bool {
+  every source: Text {
+    sources.has(source) == (@measure(scope, :count_from(source, window)) > 0)
+  }
+}
+
+// Whether a verdict is true of the observations in a scope. Just one verdict ever is.
+spec fn Totals.bears_out(
+  self,
+  level: Level,
+  scope: Scope,
+  now: Moment,
+  verdict: Verdict<Total>,
+) -> Bool {
+  window = Window { now, max_age: level.max_age }
+  fresh = @measure(scope, :count(window))
+  match verdict {
+    :qualifies(total) => total.count == fresh
+      and total.sum == @measure(scope, :sum(window))
+      and every sources: Set<Text> {
+        if @are_sources(sources, scope, window) { sources.size >= level.min_sources }
+      }
+    :falls_short(:no_entry) => @measure(scope, :all) == 0
+    :falls_short(:in_future) => @measure(scope, :all) > 0
+      and fresh == 0
+      and @measure(scope, :count(Window { now, max_age: none })) == 0
+    :falls_short(:too_old(age)) => fresh == 0 and every limit: Duration {
+      (@measure(scope, :count(Window { now, max_age: limit })) > 0) == (limit >= age)
+    }
+    :falls_short(:too_few_sources(found, needed)) => fresh > 0
+      and needed == level.min_sources
+      and found < needed
+      and every sources: Set<Text> {
+        if @are_sources(sources, scope, window) { sources.size == found }
+      }
+    :falls_short(:unknown_name(_)) => false
+  }
+}
