@@ -111,9 +111,9 @@ internal fn Timeline.total(self, window: Window) -> Total? {
 // Counts the different sources in a window, but only as far as `enough`, since an exact count would
 // have to visit every source.
 internal fn Timeline.count_sources(self, window: Window, enough: Size) -> Size {
-  claim every sources: Set<Text> {
+  claim every sources: SpecSet<Text> {
     if every source: Text { sources.has(source) == @has_source(source, window) } {
-      result == min(sources.size, enough)
+      result == min(sources.size(), enough)
     }
   }
 
@@ -139,9 +139,9 @@ internal fn Timeline.count_sources(self, window: Window, enough: Size) -> Size {
     if @has_source(source, window) { seen.has(source) }
   }
 
-  prove every sources: Set<Text> {
+  prove every sources: SpecSet<Text> {
     if every source: Text { sources.has(source) == @has_source(source, window) } {
-      seen.size == min(sources.size, enough)
+      seen.size == min(sources.size(), enough)
     }
   } by {
     pigeonhole(seen.keys(), source => source, sources.keys())

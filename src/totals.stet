@@ -103,13 +103,28 @@ pub fn Totals.remove(edit self, id: Str) -> ignorable Observation? {
 
 // Removes the observations that match, and returns how many did. Nothing is removed just for being
 // old, so a long-running program frees its memory with this.
-pub fn Totals.remove_where(edit self, matches: fn(Observation) -> Bool) -> ignorable Size {
+pub fn Totals.remove_where(edit self, matches: pure fn(Observation) -> Bool) -> ignorable Size {
+  claim identical(@ladder, old @ladder)
+  claim every id: Text {
+    @observations.get(id)
+      == if (old @observations).get(id) is some(was) and not matches(was) { was } else { none }
+  }
+
   var ids = List<Text>()
   for id, observation in @observations {
     if matches(observation) { ids.push(id) }
   }
 
-  for id in ids { @remove(id) }
+  for at, id in ids {
+    invariant identical(@ladder, old @ladder)
+    invariant every other: Text {
+      @observations.get(other)
+        == if ids[..at].has(other) { none } else { (old @observations).get(other) }
+    }
+
+    @remove(id)
+  }
+
   ids.size
 }
 
@@ -140,8 +155,34 @@ pub fn Totals.lookup(self, key: [Text], now: Moment) -> Answer<Total> fails Prob
     )
   }
 
+  // No value comes out of thin air, or from the future, or from past the level's age limit.
+  claim if succeeds and result.outcome is :found(found) {
+    any _, observation in @observations {
+      @ladder.covers(found.scope, observation.key)
+        and observation.at <= now
+        and (@ladder.levels[found.level].max_age is not some(limit)
+          or now - observation.at <= limit)
+    }
+  }
+
+  // One source can't pass for several, however much it reports.
+  claim if succeeds
+      and result.outcome is :found(found)
+      and @ladder.levels[found.level].min_sources >= 2 {
+    every source: Text { @has_other_source(found.scope, source) }
+  }
+
   @ladder.check_key(key)
-  climb(@ladder, key, (level, scope) => @judge(level, scope, now))
+  answer = climb(@ladder, key, (level, scope) => @judge(level, scope, now))
+  prove if answer.outcome is :found(found) and @ladder.levels[found.level].min_sources >= 2 {
+    every source: Text { @has_other_source(found.scope, source) }
+  } by {
+    if answer.outcome is :found(found) {
+      one_source_is_not_two(self, @ladder.levels[found.level], found.scope, now, found.value)
+    }
+  }
+
+  answer
 }
 
 fn Totals.judge(self, level: Level, scope: Scope, now: Moment) -> Verdict<Total> {
@@ -190,7 +231,7 @@ spec fn Totals.measure(self, scope: Scope, measure: Measure) -> Int {
 }
 
 // Whether these are the sources of a scope's observations in a window.
-spec fn Totals.are_sources(self, sources: Set<Text>, scope: Scope, window: Window) -> Bool {
+spec fn Totals.are_sources(self, sources: SpecSet<Text>, scope: Scope, window: Window) -> Bool {
   every source: Text {
     sources.has(source) == (@measure(scope, :count_from(source, window)) > 0)
   }
@@ -209,8 +250,8 @@ spec fn Totals.bears_out(
   match verdict {
     :qualifies(total) => total.count == fresh
       and total.sum == @measure(scope, :sum(window))
-      and every sources: Set<Text> {
-        if @are_sources(sources, scope, window) { sources.size >= level.min_sources }
+      and every sources: SpecSet<Text> {
+        if @are_sources(sources, scope, window) { sources.size() >= level.min_sources }
       }
     :falls_short(:no_entry) => @measure(scope, :all) == 0
     :falls_short(:in_future) => @measure(scope, :all) > 0
@@ -222,9 +263,38 @@ spec fn Totals.bears_out(
     :falls_short(:too_few_sources(found, needed)) => fresh > 0
       and needed == level.min_sources
       and found < needed
-      and every sources: Set<Text> {
-        if @are_sources(sources, scope, window) { sources.size == found }
+      and every sources: SpecSet<Text> {
+        if @are_sources(sources, scope, window) { sources.size() == found }
       }
     :falls_short(:unknown_name(_)) => false
+  }
+}
+
+spec fn Totals.has_other_source(self, scope: Scope, source: Str) -> Bool {
+  any _, observation in @observations {
+    @ladder.covers(scope, observation.key) and observation.source != source
+  }
+}
+
+proof fn one_source_is_not_two(
+  table: Totals,
+  level: Level,
+  scope: Scope,
+  now: Moment,
+  total: Total,
+) {
+  require table.bears_out(level, scope, now, :qualifies(total)), level.min_sources >= 2
+  claim every source: Text { table.has_other_source(scope, source) }
+
+  window = Window { now, max_age: level.max_age }
+  prove every source: Text { table.has_other_source(scope, source) } by {
+    if not table.has_other_source(scope, source) {
+      prove table.measure(scope, :count_from(source, window)) > 0
+      prove every other: Text {
+        other == source or table.measure(scope, :count_from(other, window)) == 0
+      }
+
+      prove table.are_sources(SpecSet<Text>().with_key(source), scope, window)
+    }
   }
 }
