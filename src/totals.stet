@@ -116,7 +116,6 @@ pub fn Totals.remove_where(edit self, matches: pure fn(Observation) -> Bool) -> 
   }
 
   for at, id in ids {
-    invariant identical(@ladder, old @ladder)
     invariant every other: Text {
       @observations.get(other)
         == if ids[..at].has(other) { none } else { (old @observations).get(other) }
@@ -290,10 +289,6 @@ proof fn one_source_is_not_two(
   prove every source: Text { table.has_other_source(scope, source) } by {
     if not table.has_other_source(scope, source) {
       prove table.measure(scope, :count_from(source, window)) > 0
-      prove every other: Text {
-        other == source or table.measure(scope, :count_from(other, window)) == 0
-      }
-
       prove table.are_sources(SpecSet<Text>().with_key(source), scope, window)
     }
   }
