@@ -10,7 +10,10 @@ import ./window { Window }
 // Its age is counted from `at`.
 pub data Entry<V> { value: V, at: Moment, sources: Set<Text> = Set() }
 
-pub type Entries<V: Owned + Copy> { pub readonly ladder: Ladder, entries: Map<Scope, Entry<V>> }
+pub type Entries<V: Owned + Copy> {
+  pub readonly ladder: Ladder,
+  pub readonly entries: Map<Scope, Entry<V>>,
+}
   claim every pub method {
     if fails { identical(self, old self) }
   }

@@ -26,7 +26,7 @@ pub type Ladder {
   kept: List<List<Position>>,
 
   // Each stop has a note that says why it's there.
-  stops: Map<Scope, Text> = Map(),
+  pub readonly stops: Map<Scope, Text> = Map(),
 }
 
 // A key at one level. It has no scope there if the level keeps a part whose name is unknown.
