@@ -14,3 +14,13 @@ SPEC.md leaves these open. Each has the answer that the package gives today.
 4. An observation counts once at each level, and only for the groups that its key is in.
 5. If I remove an observation, I get the answers that I'd have had without it.
 6. A call that's refused changes nothing.
+
+## Other rules
+- Something that's exactly `max_age` old is still fresh.
+- A level with no `min_sources` still needs a fixed entry or one fresh observation.
+- A stop never expires. An entry or observations beneath it are kept, and those observations still count in other scopes.
+- An entry or a stop is refused if no level keeps just its tiers, or if it has a name that its hierarchy lacks. A misspelled stop would otherwise never take effect.
+- A name can't be moved to another group or taken out of a hierarchy. That takes a new table.
+- No two tiers can have the same name, even in different hierarchies. A name can be used in several tiers.
+- Names, sources and ids are compared exactly, so "Ann" and "ann" are two sources.
+- A mean is over observations, so a source that reports more has more weight. It rounds half to even unless it's told otherwise.
