@@ -61,8 +61,8 @@ pub fn Ladder.stop(edit self, scope: Scope, take note: Text) fails Problem {
   claim if fails { identical(self, old self) }
   claim if succeeds {
     every other: Scope {
-      @stop_at(other)
-        == if other == (old self).resolve(scope) { old note } else { (old self).stop_at(other) }
+      @stops.get(other)
+        == if other == (old self).resolve(scope) { old note } else { (old self).stops.get(other) }
     }
   }
 
@@ -76,8 +76,8 @@ pub fn Ladder.lift_stop(edit self, scope: Scope) -> ignorable Text? fails Proble
   claim if fails { identical(self, old self) }
   claim if succeeds {
     every other: Scope {
-      @stop_at(other)
-        == if other == (old self).resolve(scope) { none } else { (old self).stop_at(other) }
+      @stops.get(other)
+        == if other == (old self).resolve(scope) { none } else { (old self).stops.get(other) }
     }
   }
 
@@ -85,8 +85,6 @@ pub fn Ladder.lift_stop(edit self, scope: Scope) -> ignorable Text? fails Proble
 
   @stops.swap_remove(@resolve(scope))
 }
-
-internal fn Ladder.stop_at(self, scope: Scope) -> Str? { try @stops.get(scope) }
 
 internal fn Ladder.check_key(self, key: [Text]) fails Problem {
   if key.size != @hierarchies.size {

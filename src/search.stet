@@ -43,7 +43,7 @@ fn attempt<V: Owned>(
     :unknown(label) => return :misses(Miss { level, scope: none, reason: :unknown_name(label) })
   }
 
-  if ladder.stop_at(scope) is some(note) { return :ends(:stopped(Stop { level, scope, note })) }
+  if ladder.stops.get(scope) is some(note) { return :ends(:stopped(Stop { level, scope, note })) }
 
   match take judge(ladder.levels[level], scope) {
     :qualifies(value) => :ends(:found(Found { level, scope, value }))
@@ -65,7 +65,7 @@ internal spec fn is_first_that_decides<V: Owned>(
   earlier_ones_missed = every level, miss in answer.misses {
     miss.level == level and match miss.scope {
       some(scope) => ladder.widens_to(key, level, scope)
-        and ladder.stop_at(scope) is none
+        and ladder.stops.get(scope) is none
         and is_true(ladder.levels[level], scope, :falls_short(miss.reason))
       none => miss.reason is :unknown_name(_)
         and every scope: Scope { not ladder.widens_to(key, level, scope) }
@@ -76,11 +76,11 @@ internal spec fn is_first_that_decides<V: Owned>(
     :found(found) => found.level == last
       and last < ladder.levels.size
       and ladder.widens_to(key, last, found.scope)
-      and ladder.stop_at(found.scope) is none
+      and ladder.stops.get(found.scope) is none
       and is_true(ladder.levels[last], found.scope, :qualifies(found.value))
     :stopped(stop) => stop.level == last
       and ladder.widens_to(key, last, stop.scope)
-      and ladder.stop_at(stop.scope) == stop.note
+      and ladder.stops.get(stop.scope) == stop.note
     :exhausted => last == ladder.levels.size
   }
 }
