@@ -1,68 +1,139 @@
 // Compares both kinds of table with a slow model, through the package's public names. The model
-// keeps plain lists, works every answer out from scratch, and has its own copy of the hierarchies.
+// keeps plain lists, works every answer out from scratch, and has its own copy of the hierarchies,
+// which it climbs one parent at a time.
 
 import widen { Answer, Entries, Entry, Found, Hierarchy, Ladder, Level, Miss, Observation }
-import widen { Label, Reason, Scope, Stop, Total, Totals }
+import widen { Label, Problem, Reason, Scope, Stop, Total, Totals }
 
-// Kefir is missing from its hierarchy until a step adds it. The names of the places are chosen so
-// that a town could be confused with a region.
-table Product | category: Str {
-  milk        | "dairy"
-  kefir       | "dairy"
-  rye         | "bread"
-}
-
-table Town | region: Str {
-  york     | "york"
-  leeds    | "york"
-  bath     | "leeds"
-}
-
-data Key { product: Product, town: Town }
-
+// Every tier uses the same three names, so that one could be confused with another.
+type Name = a | b | c
 type Source = ann | bo | cy
 type Small = Int where 0 <= it <= 3
-type Keep = exact | group | dropped
-data Rung { product: Keep, place: Keep, min_sources: Small, max_days: Small? }
 
-fn day(n: Int) -> Moment { Moment.epoch() + 24h * n }
-fn Key.names(self) -> List<Text> { [@product.name, @town.name] }
+// There are up to three hierarchies of up to four tiers. Any spare items of an array are ignored.
+type Key = [Name; 3]
+type Path = [Name; 4]
 
-fn Rung.scope(self, key: Key) -> Scope {
-  var labels = List<Label>()
-  if @product is :exact {
-    labels.push(Label { tier: "product", name: key.product.name })
-  }
+// A hierarchy starts with paths from a and b. Only a step can add one from c.
+data Part { top: Small, above_a: [Name; 3], above_b: [Name; 3] }
 
-  if @product is :group {
-    labels.push(Label { tier: "category", name: key.product.category })
-  }
+// A depth of none drops the part. The level lists its tiers in an order that `turn` chooses.
+data Rung { depths: [Small?; 3], turn: Small, min_sources: Small, max_days: Small? }
 
-  if @place is :exact { labels.push(Label { tier: "town", name: key.town.name }) }
-  if @place is :group { labels.push(Label { tier: "region", name: key.town.region }) }
-  Scope { labels }
+data Shape { part_count: Small, parts: [Part; 3], first: Rung, rest: List<Rung> }
+
+data Model {
+  tiers: List<List<Text>>,
+  rungs: List<Rung>,
+  parents: Map<Label, Text> = Map(),  // A name in a widest tier has the parent "".
+  stops: Map<Scope, Text> = Map(),
 }
 
+fn day(n: Int) -> Moment { Moment.epoch() + 24h * n }
+fn texts(names: [Name]) -> List<Text> { names.map(name => Text(name.name)) }
 fn Rung.is_fresh(self, on: Int, today: Int) -> Bool { 0 <= today - on <= (@max_days else 99) }
 
-fn real_ladder(rungs: [Rung]) -> Ladder {
-  products = Hierarchy(["product", "category"], [["milk", "dairy"], ["rye", "bread"]])
-  places = Hierarchy(["town", "region"], [["york", "york"], ["leeds", "york"], ["bath", "leeds"]])
-  Ladder([products, places], rungs.map(rung => Level {
-    keeps: rung.scope(Key { product: :milk, town: :york }).labels.map(label => label.tier),
+fn reordered<T: Copy + Owned>(items: [T], turn: Small) -> List<T> {
+  cut = min(turn, items.size)
+  if turn == 3 { items.reversed() } else { items[cut..] + items[..cut] }
+}
+
+fn start(shape: Shape) -> (Model, Ladder) {
+  parts = shape.parts[..shape.part_count]
+  var model = Model {
+    tiers: List.filled_by(parts.size, n => List.filled_by(parts[n].top + 1, up => "tier {n}.{up}")),
+    rungs: shape.rest + [shape.first],
+  }
+
+  var hierarchies = List<Hierarchy>()
+  for n, part in parts {
+    var paths = List<List<Text>>()
+    for (name, above) in [(Name.a, part.above_a), (Name.b, part.above_b)] {
+      path = model.fitted(n, 0, [name, above[0], above[1], above[2]])
+      model.learn(n, 0, path)
+      paths.push(path)
+    }
+
+    hierarchies.push(Hierarchy(model.tiers[n], paths))
+  }
+
+  ladder = Ladder(hierarchies, model.rungs.map(rung => Level {
+    keeps: reordered(model.kept(rung).map(((part, depth)) => model.tiers[part][depth]), rung.turn),
     min_sources: rung.min_sources,
     max_age: rung.max_days.map(days => 24h * days),
   }))
+
+  (model, ladder)
+}
+
+fn Model.label(self, part: Int, depth: Int, name: Str) -> Label {
+  Label { tier: @tiers[part][depth], name }
+}
+
+fn Model.knows(self, part: Int, depth: Int, name: Str) -> Bool {
+  @tiers[part].size == 1 or @parents.has(@label(part, depth, name))
+}
+
+// Changes a path to follow the parents that are known already, so that it can be added.
+fn Model.fitted(self, part: Int, depth: Int, names: Path) -> List<Text> {
+  var path = texts(names[..@tiers[part].size - depth])
+  for at in 1..path.size {
+    if @parents.get(@label(part, depth + at - 1, path[at - 1])) is some(parent) {
+      path[at] = parent
+    }
+  }
+
+  path
+}
+
+fn Model.learn(edit self, part: Int, depth: Int, path: [Text]) {
+  for at, name in path {
+    @parents[@label(part, depth + at, name)] = path.get(at + 1) else ""
+  }
+}
+
+// Returns the part and the depth of each tier that a level keeps.
+fn Model.kept(self, rung: Rung) -> List<(Int, Int)> {
+  var kept = List<(Int, Int)>()
+  for part, tiers in @tiers {
+    if rung.depths[part] is some(depth) { kept.push((part, depth % tiers.size)) }
+  }
+
+  kept
+}
+
+// Returns the first name that the level needs and that isn't known.
+fn Model.unknown(self, rung: Rung, key: Key) -> Label? {
+  for (part, _) in @kept(rung) {
+    if not @knows(part, 0, key[part].name) { return @label(part, 0, key[part].name) }
+  }
+
+  none
+}
+
+// A name with no known parent stands for itself, which makes a scope that may well be refused.
+fn Model.scope(self, rung: Rung, key: Key) -> Scope {
+  var labels = List<Label>()
+  for (part, depth) in @kept(rung) {
+    var name = Text(key[part].name)
+    for below in 0..depth {
+      if @parents.get(@label(part, below, name)) is some(parent) { name = parent }
+    }
+
+    labels.push(@label(part, depth, name))
+  }
+
+  Scope { labels }
+}
+
+fn Model.names(self, key: Key) -> List<Text> { texts(key[..@tiers.size]) }
+
+fn Model.every_key(self) -> List<Key> {
+  List.filled_by(3.pow(@tiers.size), n => [Name.all[n % 3], Name.all[n / 3 % 3], Name.all[n / 9]])
 }
 
 // An observation, or a fixed entry.
 data Fact { on: Int, sources: List<Source>, value: Int }
-
-data Model { rungs: List<Rung>, stops: Set<Scope> = Set(), has_kefir: Bool = false }
-
-fn Model.can_place(self, rung: Rung, key: Key) -> Bool {
-  @has_kefir or key.product != :kefir or rung.product is :dropped
-}
 
 fn Model.answer<V: Owned>(
   self,
@@ -73,15 +144,14 @@ fn Model.answer<V: Owned>(
 ) -> Answer<V> {
   var misses = List<Miss>()
   for level, rung in @rungs {
-    if not @can_place(rung, key) {
-      label = Label { tier: "product", name: "kefir" }
+    if @unknown(rung, key) is some(label) {
       misses.push(Miss { level, scope: none, reason: :unknown_name(label) })
       continue
     }
 
-    scope = rung.scope(key)
-    if @stops.has(scope) {
-      return Answer { outcome: :stopped(Stop { level, scope, note: "stop" }), misses }
+    scope = @scope(rung, key)
+    if @stops.get(scope) is some(note) {
+      return Answer { outcome: :stopped(Stop { level, scope, note }), misses }
     }
 
     facts = facts_in(rung, scope)
@@ -108,115 +178,169 @@ fn Model.answer<V: Owned>(
   Answer { outcome: :exhausted, misses }
 }
 
-fn every_key() -> List<Key> {
-  Product.all.flat_map(product => Town.all.map(town => Key { product, town }))
+// A step's scope is its key's at one of the levels, or now and then at a level that's made up.
+data Aim { pick: u8, key: Key, turn: Small, made_up: Rung }
+
+// A table is given the labels in any order, and should keep them in the order of `scope`.
+data Target { given: Scope, scope: Scope, problem: Problem? }
+
+fn Model.target(self, aim: Aim) -> Target {
+  rung = if aim.pick % 5 == 4 { aim.made_up } else { @rungs[Int(aim.pick) % @rungs.size] }
+  scope = @scope(rung, aim.key)
+  given = Scope { labels: reordered(scope.labels, aim.turn) }
+  if @rungs.all(each => @kept(each) != @kept(rung)) {
+    return Target { given, scope, problem: :unreachable(given) }
+  }
+
+  for at, (part, depth) in @kept(rung) {
+    if not @knows(part, depth, scope.labels[at].name) {
+      return Target { given, scope, problem: :unknown_name(scope.labels[at]) }
+    }
+  }
+
+  Target { given, scope, problem: none }
 }
 
 data Sighting { key: Key, on: Small, source: Source, value: Int }
 
-type TotalsStep =
+// A table of each kind on the same ladder, and what the model has for each.
+data World {
+  model: Model,
+  totals: Totals,
+  entries: Entries<Int>,
+  sightings: Map<Text, Sighting> = Map(),
+  facts: Map<Scope, Fact> = Map(),
+}
+
+type Edit =
+  | put(on: Small, sources: List<Source>, value: Int)
+  | remove
+  | stop(note: Name)
+  | lift_stop
+
+type Step =
   | add(id: u8, Sighting)
   | remove(pick: u8)
   | remove_source(Source)
-  | stop(pick: u8, Key)
-  | lift_stop(pick: u8, Key)
-  | add_kefir
+  | change(Aim, Edit)
+  | add_path(part: Small, depth: Small, Path, is_fitted: Bool)
 
-test "totals agree with the model" (first: Rung, rest: List<Rung>, steps: List<TotalsStep>) {
-  var model = Model { rungs: rest + [first] }, sightings = Map<Text, Sighting>()
-  var table = Totals(real_ladder(model.rungs))
-  for step in steps {
-    match step {
-      :add(number, sighting) => {
-        id = "{number}"
-        observation = Observation {
-          key: sighting.key.names(),
-          value: sighting.value,
-          source: sighting.source.name,
-          at: day(sighting.on),
-        }
+fn World.take_step(edit self, step: Step) {
+  match step {
+    :add(number, sighting) => @add("{number}", sighting)
+    :remove(pick) => {
+      id = copy (@sightings.keys().get(Int(pick) % (@sightings.size + 1)) else "absent")
+      expect @totals.remove(id)?.value == @sightings.swap_remove(id)?.value
+    }
+    :remove_source(source) => {
+      expect @totals.remove_where(observation => observation.source == source.name)
+        == @sightings.count((_, sighting) => sighting.source == source)
 
-        if sightings.has(id) {
-          expect table.add(id, observation) fails :repeated_id(_)
-        } else if model.rungs.all(rung => model.can_place(rung, sighting.key)) {
-          table.add(id, observation)
-          sightings[id] = sighting
-        } else {
-          expect table.add(id, observation) fails :unknown_name(_)
-        }
-      }
-      :remove(pick) => {
-        id = copy (sightings.keys().get(Int(pick) % (sightings.size + 1)) else "absent")
-        expect table.remove(id)?.value == sightings.swap_remove(id)?.value
-      }
-      :remove_source(source) => {
-        table.remove_where(observation => observation.source == source.name)
-        sightings.retain((_, sighting) => sighting.source != source)
-      }
-      :stop(pick, key) => if model.scope_for(pick, key) is some(scope) {
-        table.stop(scope, "stop")
-        model.stops.add(scope)
-      }
-      :lift_stop(pick, key) => if model.scope_for(pick, key) is some(scope) {
-        expect (table.lift_stop(scope) is not none) == model.stops.swap_remove(scope)
-      }
-      :add_kefir => {
-        table.add_path("product", ["kefir", "dairy"])
-        model.has_kefir = true
+      @sightings.retain((_, sighting) => sighting.source != source)
+    }
+    :change(aim, change) => {
+      target = @model.target(aim)
+      if target.problem is some(problem) {
+        @expect_refused(target.given, problem)
+      } else {
+        @change(target, change)
       }
     }
-  }
-
-  for key in every_key() {
-    for today in -1..=5 {
-      expect table.lookup(key.names(), day(today)) == model.answer(
-        key,
-        today,
-        (rung, scope) => sightings.values()
-          .filter(each => rung.scope(each.key) == scope)
-          .map(each => Fact { on: each.on, sources: [each.source], value: each.value }),
-        facts => Total { count: facts.size, sum: facts.sum(fact => i128(fact.value)) },
-      )
+    :add_path(part_pick, depth_pick, names, is_fitted) => if not @model.tiers.is_empty() {
+      part = part_pick % @model.tiers.size
+      @add_path(part, depth_pick % @model.tiers[part].size, names, is_fitted)
     }
   }
 }
 
-fn Model.scope_for(self, pick: u8, key: Key) -> Scope? {
-  rung = @rungs[Int(pick) % @rungs.size]
-  if @can_place(rung, key) { rung.scope(key) } else { none }
+fn World.add(edit self, id: Str, sighting: Sighting) {
+  observation = Observation {
+    key: @model.names(sighting.key),
+    value: sighting.value,
+    source: sighting.source.name,
+    at: day(sighting.on),
+  }
+
+  if @sightings.has(id) {
+    expect @totals.add(id, observation) fails :repeated_id(_)
+  } else if @model.rungs.all(rung => @model.unknown(rung, sighting.key) is none) {
+    @totals.add(id, observation)
+    @sightings[id] = sighting
+  } else {
+    expect @totals.add(id, observation) fails :unknown_name(_)
+  }
 }
 
-type Edit = put(on: Small, sources: List<Source>, value: Int) | remove | stop | lift_stop
-data EntriesStep { pick: u8, key: Key, change: Edit }
-
-test "entries agree with the model" (first: Rung, rest: List<Rung>, steps: List<EntriesStep>) {
-  var model = Model { rungs: rest + [first] }, facts = Map<Scope, Fact>()
-  var table = Entries<Int>.new(real_ladder(model.rungs))
-  for step in steps {
-    scope = model.scope_for(step.pick, step.key) else continue
-    match step.change {
-      :put(on, sources, value) => {
-        names = Set.of(sources.map(source => Text(source.name)))
-        table.put(scope, Entry { value, at: day(on), sources: names })
-        facts[scope] = Fact { on, sources, value }
-      }
-      :remove => expect table.remove(scope)?.value == facts.swap_remove(scope)?.value
-      :stop => {
-        table.stop(scope, "stop")
-        model.stops.add(scope)
-      }
-      :lift_stop => expect (table.lift_stop(scope) is not none) == model.stops.swap_remove(scope)
+fn World.change(edit self, target: Target, change: Edit) {
+  match change {
+    :put(on, sources, value) => {
+      entry = Entry { value, at: day(on), sources: Set.of(sources.map(each => Text(each.name))) }
+      expect @entries.put(target.given, entry)?.value
+        == @facts.put(target.scope, Fact { on, sources, value })?.value
+    }
+    :remove =>
+      expect @entries.remove(target.given)?.value == @facts.swap_remove(target.scope)?.value
+    :stop(note) => {
+      @totals.stop(target.given, note.name)
+      @entries.stop(target.given, note.name)
+      @model.stops[target.scope] = note.name
+    }
+    :lift_stop => {
+      note = @model.stops.swap_remove(target.scope)
+      expect @totals.lift_stop(target.given) == note and @entries.lift_stop(target.given) == note
     }
   }
 
-  for key in every_key() {
-    for today in -1..=5 {
-      expect table.lookup(key.names(), day(today)) == model.answer(
-        key,
-        today,
-        (_, scope) => if facts.get(scope) is some(fact) { [fact] } else { [] },
-        fresh => fresh[0].value,
-      )
-    }
+  expect @entries.get(target.given)?.value == @facts.get(target.scope)?.value
+}
+
+fn World.expect_refused(edit self, scope: Scope, problem: Problem) {
+  expect @entries.put(scope, Entry { value: 0, at: day(0) }) fails given and given == problem
+  expect @entries.get(scope) fails given and given == problem
+  expect @entries.remove(scope) fails given and given == problem
+  expect @entries.stop(scope, "") fails given and given == problem
+  expect @entries.lift_stop(scope) fails given and given == problem
+  expect @totals.stop(scope, "") fails given and given == problem
+  expect @totals.lift_stop(scope) fails given and given == problem
+}
+
+fn World.add_path(edit self, part: Int, depth: Int, names: Path, is_fitted: Bool) {
+  tier = copy @model.tiers[part][depth]
+  fitted = @model.fitted(part, depth, names)
+  path = if is_fitted { copy fitted } else { texts(names[..fitted.size]) }
+  if path == fitted {
+    @totals.add_path(tier, path)
+    @entries.add_path(tier, path)
+    @model.learn(part, depth, path)
+  } else {
+    expect @totals.add_path(tier, path) fails :other_parent(_)
+    expect @entries.add_path(tier, path) fails :other_parent(_)
+  }
+}
+
+fn World.expect_same_answers(self, key: Key, today: Int) {
+  expect @totals.lookup(@model.names(key), day(today)) == @model.answer(
+    key,
+    today,
+    (rung, scope) => @sightings.values()
+      .filter(each => @model.scope(rung, each.key) == scope)
+      .map(each => Fact { on: each.on, sources: [each.source], value: each.value }),
+    facts => Total { count: facts.size, sum: facts.sum(fact => i128(fact.value)) },
+  )
+
+  expect @entries.lookup(@model.names(key), day(today)) == @model.answer(
+    key,
+    today,
+    (_, scope) => if @facts.get(scope) is some(fact) { [fact] } else { [] },
+    fresh => fresh[0].value,
+  )
+}
+
+test "both tables agree with the model" (shape: Shape, steps: List<Step>) {
+  (model, ladder) = start(shape)
+  var world = World { model, totals: Totals(ladder), entries: Entries<Int>.new(ladder) }
+  for step in steps { world.take_step(step) }
+  for key in world.model.every_key() {
+    for today in -1..=5 { world.expect_same_answers(key, today) }
   }
 }
