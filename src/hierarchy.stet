@@ -10,14 +10,49 @@ pub type Hierarchy {
   // For each tier, its names, each with the names above it from the nearest to the widest.
   ancestors: List<Map<Text, List<Text>>>,
 }
+  claim @tiers.size >= 1 and @ancestors.size == @tiers.size
+  claim @tiers.all_distinct(tier => tier)
+  claim every depth in 0..@tiers.size {
+    every name: Text { is_linked(@ancestors, depth, name) }
+  }
 
 // Each path has a name for every tier, as in ["Leeds", "Yorkshire", "England"].
 pub fn Hierarchy.new(tiers: [Text], paths: [List<Text>] = []) -> Hierarchy fails Problem {
+  claim succeeds == (tiers.size >= 1 and tiers.all_distinct(tier => tier) and agree(tiers, paths))
+  claim if succeeds { result.tiers == tiers }
+  claim if succeeds {
+    every path in paths { result.has_path(0, path) }
+  }
+
+  // It has no names but those.
+  claim if succeeds {
+    every depth in 0..tiers.size {
+      every name: Text {
+        if result.above(depth, name) is not none {
+          any path in paths { path.get(depth) == name }
+        }
+      }
+    }
+  }
+
   narrowest = tiers.first() else fail :no_tiers
   if first_repeat(tiers) is some(tier) { fail :repeated_tier(tier) }
 
   var hierarchy = Hierarchy { tiers, ancestors: List.filled(tiers.size, Map()) }
-  for path in paths { hierarchy.add_path(narrowest, path) }
+  for at, path in paths {
+    invariant hierarchy.tiers == tiers
+    invariant every i in 0..at { hierarchy.has_path(0, paths[i]) }
+    invariant every depth in 0..tiers.size {
+      every name: Text {
+        if hierarchy.above(depth, name) is not none {
+          any i in 0..at { paths[i].get(depth) == name }
+        }
+      }
+    }
+
+    hierarchy.add_path(narrowest, path)
+  }
+
   hierarchy
 }
 
@@ -25,6 +60,8 @@ pub fn Hierarchy.new(tiers: [Text], paths: [List<Text>] = []) -> Hierarchy fails
 pub fn Hierarchy.add_path(edit self, tier: Str, path: [Text]) fails Problem {
   claim if fails { identical(self, old self) }
   claim @extends(old self)
+  claim succeeds == (old self).accepts(tier, path)
+  claim if succeeds { @is_with_path(old self, path) }
 
   start = @depth_of(tier) else fail :unknown_tier(tier)
   expected = @tiers.size - start
@@ -39,7 +76,39 @@ pub fn Hierarchy.add_path(edit self, tier: Str, path: [Text]) fails Problem {
     }
   }
 
-  for at, name in path { @ancestors[start + at][name] = path[at + 1..] }
+  for at, name in path {
+    invariant @ancestors.size == @tiers.size
+    invariant every depth in 0..@tiers.size {
+      every other: Text {
+        names_above(@ancestors, depth, other)
+          == if start <= depth < start + at and path[depth - start] == other {
+            path[depth - start + 1..]
+          } else {
+            names_above(old @ancestors, depth, other)
+          }
+      }
+    }
+
+    @ancestors[start + at][name] = path[at + 1..]
+  }
+
+  prove every at, name in path { names_above(@ancestors, start + at, name) == path[at + 1..] }
+  prove every depth in 0..@tiers.size {
+    every name: Text {
+      if names_above(old @ancestors, depth, name) is some(above) {
+        names_above(@ancestors, depth, name) == above
+      }
+    }
+  }
+
+  prove every depth in 0..@tiers.size {
+    every name: Text { is_linked(@ancestors, depth, name) }
+  } by {
+    prove is_linked(old @ancestors, depth, name)
+    prove is_linked(@ancestors, depth, name) by {
+      cases names_above(old @ancestors, depth, name) is none
+    }
+  }
 }
 
 // Returns a tier's position, which is 0 for the narrowest.
@@ -64,6 +133,19 @@ internal fn Hierarchy.generalize(self, name: Str, depth: Size) -> Text? {
   above[depth - 1]
 }
 
+internal fn first_repeat(names: [Text]) -> Text? {
+  claim (result is none) == names.all_distinct(name => name)
+
+  var seen = Set<Text>()
+  for name in names {
+    if not seen.add(name) { return name }
+  }
+
+  none
+}
+
+// The claims are written in terms of these definitions, which are never compiled.
+
 // Whether a name of the narrowest tier generalizes to `group` at a depth.
 internal spec fn Hierarchy.is_under(self, name: Str, depth: Int, group: Str) -> Bool {
   above = @ancestors.first()?.get(name)
@@ -85,11 +167,58 @@ internal spec fn Hierarchy.extends(self, before: Hierarchy) -> Bool {
   }
 }
 
-internal fn first_repeat(names: [Text]) -> Text? {
-  var seen = Set<Text>()
-  for name in names {
-    if not seen.add(name) { return name }
-  }
+spec fn names_above(ancestors: [Map<Text, List<Text>>], depth: Int, name: Str) -> [Text]? {
+  names = try ancestors.get(depth)
+  above = try names.get(name)
+  above[..]
+}
 
-  none
+// Whether a name that's there has a known group in each wider tier, which are its parent's groups.
+spec fn is_linked(ancestors: [Map<Text, List<Text>>], depth: Int, name: Str) -> Bool {
+  above = names_above(ancestors, depth, name) else return true
+  above.size == ancestors.size - depth - 1
+    and (above.size == 0 or names_above(ancestors, depth + 1, above[0]) == above[1..])
+    and every at, group in above { names_above(ancestors, depth + 1 + at, group) is not none }
+}
+
+// The names above one at a depth, from the nearest to the widest, or none if no path had it.
+internal spec fn Hierarchy.above(self, depth: Int, name: Str) -> [Text]? {
+  names_above(@ancestors, depth, name)
+}
+
+// Whether each name of a path that starts at a depth has the rest of the path above it.
+internal spec fn Hierarchy.has_path(self, start: Int, path: [Text]) -> Bool {
+  start + path.size == @tiers.size
+    and every at, name in path { @above(start + at, name) == path[at + 1..] }
+}
+
+// Whether a path has a name for a tier and each wider one, and moves none to another group.
+internal spec fn Hierarchy.accepts(self, tier: Str, path: [Text]) -> Bool {
+  start = @tiers.size - path.size
+  @tiers.get(start) is some(first) and first == tier and every at, name in path {
+    @above(start + at, name) is not some(known) or known == path[at + 1..]
+  }
+}
+
+// Whether each path has a name for every tier, and no two put a name in different groups.
+spec fn agree(tiers: [Text], paths: [List<Text>]) -> Bool {
+  (every path in paths { path.size == tiers.size }) and every one in paths {
+    every other in paths {
+      every depth in 0..tiers.size {
+        if one[depth] == other[depth] { one[depth + 1..] == other[depth + 1..] }
+      }
+    }
+  }
+}
+
+// Whether this is an earlier hierarchy with a path added, and no other change.
+internal spec fn Hierarchy.is_with_path(self, before: Hierarchy, path: [Text]) -> Bool {
+  start = @tiers.size - path.size
+  @tiers == before.tiers and @has_path(start, path) and every depth in 0..@tiers.size {
+    every name: Text {
+      if before.above(depth, name) is not none or path.get(depth - start) != name {
+        @above(depth, name) == before.above(depth, name)
+      }
+    }
+  }
 }
