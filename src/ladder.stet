@@ -1,5 +1,7 @@
 // The levels that a lookup tries, and how a key widens at each, and where a search has to stop.
 
+part proofs/ladder
+
 import ./hierarchy { Hierarchy, first_repeat }
 import ./problem { Problem, WrongSize }
 import ./scope { Label, Scope }
@@ -28,6 +30,9 @@ pub type Ladder {
   // Each stop has a note that says why it's there.
   pub readonly stops: Map<Scope, Text> = Map(),
 }
+  claim names_each_tier_once(@hierarchies)
+  claim @kept.size == @levels.size
+    and every at, level in @levels { are_positions_of(@hierarchies, @kept[at], level.keeps) }
 
 // A key at one level. It has no scope there if the level keeps a part whose name is unknown.
 internal type Widened = scope(Scope) | unknown(Label)
@@ -36,11 +41,19 @@ internal type Widened = scope(Scope) | unknown(Label)
 // needn't be wider than the one before, and may keep the same tiers with other limits.
 pub fn Ladder.new(take hierarchies: List<Hierarchy>, take levels: List<Level>) -> Ladder
     fails Problem {
+  claim succeeds == is_sensible(old hierarchies, old levels)
+  claim if succeeds {
+    identical(result.hierarchies, old hierarchies)
+      and result.levels == old levels
+      and result.stops.is_empty()
+  }
+
   if levels.is_empty() { fail :no_levels }
   if levels.any(level => level.max_age is some(age) and age < 0s) { fail :negative_max_age }
 
   // Levels name a tier without its hierarchy, so a name can only be used once among them all.
   tiers = hierarchies.flat_map(hierarchy => hierarchy.tiers)
+  proof all_tiers_differ(hierarchies)
   if first_repeat(tiers) is some(tier) { fail :repeated_tier(tier) }
 
   kept = levels.map(level => positions_of(hierarchies, level.keeps))
@@ -51,6 +64,8 @@ pub fn Ladder.new(take hierarchies: List<Hierarchy>, take levels: List<Level>) -
 pub fn Ladder.add_path(edit self, tier: Str, path: [Text]) fails Problem {
   claim if fails { identical(self, old self) }
   claim @extends(old self)
+  claim succeeds == (old self).accepts_path(tier, path)
+  claim if succeeds { @is_with_path(old self, tier, path) }
 
   position = position_of(@hierarchies, tier)
   @hierarchies[position.part].add_path(tier, path)
@@ -151,6 +166,9 @@ internal fn Ladder.resolve(self, scope: Scope) -> Scope fails Problem {
 }
 
 fn position_of(hierarchies: [Hierarchy], tier: Str) -> Position fails Problem {
+  claim succeeds == any hierarchy in hierarchies { hierarchy.tiers.has(tier) }
+  claim if succeeds { is_at(hierarchies, result, tier) }
+
   for part, hierarchy in hierarchies {
     if hierarchy.depth_of(tier) is some(depth) { return Position { part, depth } }
   }
@@ -160,8 +178,16 @@ fn position_of(hierarchies: [Hierarchy], tier: Str) -> Position fails Problem {
 
 // The result is in the order of the key's parts, however the tiers were listed.
 fn positions_of(hierarchies: [Hierarchy], tiers: [Text]) -> List<Position> fails Problem {
+  proved require names_each_tier_once(hierarchies)
+  claim succeeds == can_keep(hierarchies, tiers)
+  claim if succeeds { are_positions_of(hierarchies, result, tiers) }
+
   var positions = List<Position>()
-  for tier in tiers {
+  for at, tier in tiers {
+    invariant positions.size == at
+      and every i in 0..at { is_at(hierarchies, positions[i], tiers[i]) }
+    invariant positions.all_distinct(position => position.part)
+
     position = position_of(hierarchies, tier)
     if positions.any(other => other.part == position.part) { fail :part_kept_twice(tier) }
     positions.push(position)
@@ -173,7 +199,99 @@ fn positions_of(hierarchies: [Hierarchy], tiers: [Text]) -> List<Position> fails
 
 // The claims are written in terms of these definitions, which are never compiled.
 
-// Whether this is the key's scope at a level.
+// Whether the tier at a position has this name.
+spec fn is_at(hierarchies: [Hierarchy], position: Position, tier: Str) -> Bool {
+  position.part < hierarchies.size
+    and position.depth < hierarchies[position.part].tiers.size
+    and hierarchies[position.part].tiers[position.depth] == tier
+}
+
+spec fn names_each_tier_once(hierarchies: [Hierarchy]) -> Bool {
+  every j in 0..hierarchies.size {
+    every i in 0..j {
+      every tier in hierarchies[i].tiers { not hierarchies[j].tiers.has(tier) }
+    }
+  }
+}
+
+// Whether these are the positions of just those tiers, in the order of the key's parts.
+spec fn are_positions_of(hierarchies: [Hierarchy], positions: [Position], tiers: [Text]) -> Bool {
+  (every j in 0..positions.size {
+    every i in 0..j { positions[i].part < positions[j].part }
+  })
+    and (every position in positions {
+      any tier in tiers { is_at(hierarchies, position, tier) }
+    })
+    and every tier in tiers {
+      any position in positions { is_at(hierarchies, position, tier) }
+    }
+}
+
+// Whether each of these tiers exists, and no two are of the same part of the key.
+spec fn can_keep(hierarchies: [Hierarchy], tiers: [Text]) -> Bool {
+  every j, tier in tiers {
+    any hierarchy in hierarchies {
+      hierarchy.tiers.has(tier) and every i in 0..j { not hierarchy.tiers.has(tiers[i]) }
+    }
+  }
+}
+
+spec fn is_sensible(hierarchies: [Hierarchy], levels: [Level]) -> Bool {
+  levels.size > 0 and names_each_tier_once(hierarchies) and every level in levels {
+    can_keep(hierarchies, level.keeps) and (level.max_age is not some(age) or age >= 0s)
+  }
+}
+
+internal spec fn Ladder.accepts_path(self, tier: Str, path: [Text]) -> Bool {
+  any hierarchy in @hierarchies { hierarchy.accepts(tier, path) }
+}
+
+// Whether this is an earlier ladder with a path added to one hierarchy, and no other change.
+internal spec fn Ladder.is_with_path(self, before: Ladder, tier: Str, path: [Text]) -> Bool {
+  @levels == before.levels
+    and identical(@stops, before.stops)
+    and @hierarchies.size == before.hierarchies.size
+    and every part, was in before.hierarchies {
+      if was.tiers.has(tier) {
+        @hierarchies[part].is_with_path(was, path)
+      } else {
+        identical(@hierarchies[part], was)
+      }
+    }
+}
+
+// Whether a scope has one label for each tier that the level names, and no others.
+internal spec fn Level.keeps_just(self, scope: Scope) -> Bool {
+  scope.labels.all_distinct(label => label.tier)
+    and (every label in scope.labels { @keeps.has(label.tier) })
+    and every tier in @keeps {
+      any label in scope.labels { label.tier == tier }
+    }
+}
+
+// Whether the key is in each group that a scope names.
+internal spec fn Ladder.is_beneath(self, key: [Text], scope: Scope) -> Bool {
+  every label in scope.labels {
+    any position: Position { @is_label(key, position, label) }
+  }
+}
+
+spec fn Ladder.is_in_key_order(self, scope: Scope) -> Bool {
+  every j in 0..scope.labels.size {
+    every i in 0..j {
+      every first: Position {
+        every second: Position {
+          if is_at(@hierarchies, first, scope.labels[i].tier)
+              and is_at(@hierarchies, second, scope.labels[j].tier) {
+            first.part < second.part
+          }
+        }
+      }
+    }
+  }
+}
+
+// Whether this is the key's scope at a level. `widens_as_declared` says the same without `kept`.
 internal spec fn Ladder.widens_to(self, key: [Text], level: Int, scope: Scope) -> Bool {
   @kept.get(level) is some(positions)
     and scope.labels.size == positions.size

@@ -1,0 +1,94 @@
+// The lemmas about ladders.
+
+part of ladder
+
+// A key's scope at a level has just the tiers that the level declared, each with the key's group.
+pub proof fn widens_as_declared(ladder: Ladder, key: [Text], level: Size, scope: Scope) {
+  require level < ladder.levels.size
+  claim ladder.widens_to(key, level, scope)
+    == (ladder.levels[level].keeps_just(scope)
+      and ladder.is_beneath(key, scope)
+      and ladder.is_in_key_order(scope))
+
+  positions = ladder.kept[level]
+  a_tier_has_one_position(ladder.hierarchies)
+  if ladder.widens_to(key, level, scope) {
+    prove ladder.has_tiers(scope, positions)
+    tiers_as_declared(ladder, level, scope)
+  } else if ladder.levels[level].keeps_just(scope) and ladder.is_in_key_order(scope) {
+    tiers_as_declared(ladder, level, scope)
+    prove ladder.has_tiers(scope, positions)
+    prove not ladder.is_beneath(key, scope)
+  }
+}
+
+spec fn Ladder.has_tiers(self, scope: Scope, positions: [Position]) -> Bool {
+  scope.labels.size == positions.size
+    and every i, position in positions { is_at(@hierarchies, position, scope.labels[i].tier) }
+}
+
+proof fn tiers_as_declared(ladder: Ladder, level: Size, scope: Scope) {
+  require level < ladder.levels.size
+  claim ladder.has_tiers(scope, ladder.kept[level])
+    == (ladder.levels[level].keeps_just(scope) and ladder.is_in_key_order(scope))
+
+  a_tier_has_one_position(ladder.hierarchies)
+  if ladder.levels[level].keeps_just(scope) and ladder.is_in_key_order(scope) {
+    found = scope.labels.map(label => where_is(ladder.hierarchies, label.tier))
+    prove every i, position in found { is_at(ladder.hierarchies, position, scope.labels[i].tier) }
+    prove are_positions_of(ladder.hierarchies, found, ladder.levels[level].keeps)
+    positions_agree(ladder.hierarchies, found, ladder.kept[level], ladder.levels[level].keeps)
+  }
+}
+
+spec fn where_is(hierarchies: [Hierarchy], tier: Str) -> Position {
+  claim every position: Position {
+    if is_at(hierarchies, position, tier) { is_at(hierarchies, result, tier) }
+  }
+
+  part = hierarchies.find_where(hierarchy => hierarchy.tiers.has(tier))
+    else return Position { part: 0, depth: 0 }
+
+  Position { part: Size.of(part) else 0, depth: hierarchies[part].depth_of(tier) else 0 }
+}
+
+proof fn positions_agree(hierarchies: [Hierarchy], a: [Position], b: [Position], tiers: [Text]) {
+  require names_each_tier_once(hierarchies)
+  require are_positions_of(hierarchies, a, tiers), are_positions_of(hierarchies, b, tiers)
+  claim a == b
+
+  a_tier_has_one_position(hierarchies)
+  prove every position in a { b.has(position) }
+  prove every position in b { a.has(position) }
+  same_members_sorted(a, b, (x, y) => x.part < y.part)
+}
+
+proof fn a_tier_has_one_position(hierarchies: [Hierarchy]) {
+  require names_each_tier_once(hierarchies)
+  claim every tier: Text {
+    every a: Position {
+      every b: Position {
+        if is_at(hierarchies, a, tier) and is_at(hierarchies, b, tier) { a == b }
+      }
+    }
+  }
+}
+
+proof fn all_tiers_differ(hierarchies: [Hierarchy]) {
+  spec tiers = hierarchies.flat_map(hierarchy => hierarchy.tiers)
+  claim tiers.all_distinct(tier => tier) == names_each_tier_once(hierarchies)
+  claim every tier: Text {
+    tiers.has(tier) == any hierarchy in hierarchies { hierarchy.tiers.has(tier) }
+  }
+
+  decreases hierarchies.size
+
+  if hierarchies.last() is some(last) {
+    rest = hierarchies[..hierarchies.size - 1]
+    all_tiers_differ(rest)
+    before = rest.flat_map(hierarchy => hierarchy.tiers)
+    prove tiers == before + last.tiers
+    prove tiers.all_distinct(tier => tier)
+      == (before.all_distinct(tier => tier) and every tier in before { not last.tiers.has(tier) })
+  }
+}
