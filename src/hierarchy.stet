@@ -186,6 +186,10 @@ internal spec fn Hierarchy.above(self, depth: Int, name: Str) -> [Text]? {
   names_above(@ancestors, depth, name)
 }
 
+internal spec fn Hierarchy.has_name(self, depth: Int, name: Str) -> Bool {
+  @tiers.size == 1 or @above(depth, name) is not none
+}
+
 // Whether each name of a path that starts at a depth has the rest of the path above it.
 internal spec fn Hierarchy.has_path(self, start: Int, path: [Text]) -> Bool {
   start + path.size == @tiers.size

@@ -149,11 +149,30 @@ internal fn Ladder.scopes_of(self, key: [Text]) -> List<Scope> fails Problem {
 // Puts a caller's scope in the form that widen gives. One that no lookup could reach is refused,
 // since a misspelled entry would otherwise be passed over in silence.
 internal fn Ladder.resolve(self, scope: Scope) -> Scope fails Problem {
+  claim succeeds == @accepts_scope(scope)
+  claim if succeeds { @is_form_of(result, scope) }
+
+  // It's the scope of just the keys beneath the given one, at just the levels that keep its tiers.
+  claim if succeeds {
+    every key: List<Text> {
+      every level in 0..@levels.size { @widens_to(key, level, result) == @meets(key, level, scope) }
+    }
+  }
+
+  proof a_tier_has_one_position(@hierarchies)
+  proof a_level_can_keep(self, scope)
   positions = positions_of(@hierarchies, scope.labels.map(label => label.tier))
+  proof kept_by_a_level(self, scope, positions)
   if not @kept.has(positions) { fail :unreachable(scope) }
 
   var labels = List<Label>()
-  for position in positions {
+  for at, position in positions {
+    invariant labels.size == at and every i in 0..at {
+      scope.labels.has(labels[i])
+        and is_at(@hierarchies, positions[i], labels[i].tier)
+        and @hierarchies[positions[i].part].has_name(positions[i].depth, labels[i].name)
+    }
+
     hierarchy = @hierarchies[position.part]
     label = scope.labels.first_where(each => each.tier == hierarchy.tiers[position.depth])
       else panic("each position came from a label")
@@ -162,7 +181,9 @@ internal fn Ladder.resolve(self, scope: Scope) -> Scope fails Problem {
     labels.push(label)
   }
 
-  Scope { labels }
+  resolved = Scope { labels }
+  proof met_in_its_form(self, scope, resolved)
+  resolved
 }
 
 fn position_of(hierarchies: [Hierarchy], tier: Str) -> Position fails Problem {
@@ -274,6 +295,29 @@ internal spec fn Ladder.is_beneath(self, key: [Text], scope: Scope) -> Bool {
   every label in scope.labels {
     any position: Position { @is_label(key, position, label) }
   }
+}
+
+// Whether a key is in a scope at a level, whatever the order of the scope's labels.
+internal spec fn Ladder.meets(self, key: [Text], level: Int, scope: Scope) -> Bool {
+  @levels.get(level) is some(declared) and declared.keeps_just(scope) and @is_beneath(key, scope)
+}
+
+// Whether some level keeps just a scope's tiers, and each of its names is known.
+internal spec fn Ladder.accepts_scope(self, scope: Scope) -> Bool {
+  (any level in @levels { level.keeps_just(scope) }) and every label in scope.labels {
+    any position: Position {
+      is_at(@hierarchies, position, label.tier)
+        and @hierarchies[position.part].has_name(position.depth, label.name)
+    }
+  }
+}
+
+// Whether a scope has the same labels as one that was given, in the order of the key's parts.
+internal spec fn Ladder.is_form_of(self, scope: Scope, given: Scope) -> Bool {
+  @is_in_key_order(scope)
+    and scope.labels.all_distinct(label => label.tier)
+    and (every label in scope.labels { given.labels.has(label) })
+    and every label in given.labels { scope.labels.has(label) }
 }
 
 spec fn Ladder.is_in_key_order(self, scope: Scope) -> Bool {

@@ -22,6 +22,63 @@ pub proof fn widens_as_declared(ladder: Ladder, key: [Text], level: Size, scope:
   }
 }
 
+// A stop or an entry can be put at any scope that a lookup reaches.
+pub proof fn a_reached_scope_is_accepted(ladder: Ladder, key: [Text], level: Size, scope: Scope) {
+  require ladder.widens_to(key, level, scope)
+  claim ladder.accepts_scope(scope)
+
+  widens_as_declared(ladder, key, level, scope)
+  prove every i, position in ladder.kept[level] {
+    ladder.hierarchies[position.part].has_name(position.depth, scope.labels[i].name)
+  }
+}
+
+proof fn met_in_its_form(ladder: Ladder, given: Scope, scope: Scope) {
+  require ladder.is_form_of(scope, given), given.labels.all_distinct(label => label.tier)
+  claim every key: List<Text> {
+    every level in 0..ladder.levels.size {
+      ladder.widens_to(key, level, scope) == ladder.meets(key, level, given)
+    }
+  } by {
+    widens_as_declared(ladder, key, level, scope)
+    prove ladder.levels[level].keeps_just(scope) == ladder.levels[level].keeps_just(given)
+    prove ladder.is_beneath(key, scope) == ladder.is_beneath(key, given)
+  }
+}
+
+proof fn a_level_can_keep(ladder: Ladder, scope: Scope) {
+  spec tiers = scope.labels.map(label => label.tier)
+  claim every at, level in ladder.levels {
+    if level.keeps_just(scope) { can_keep(ladder.hierarchies, tiers) }
+  } by {
+    a_tier_has_one_position(ladder.hierarchies)
+    prove are_positions_of(ladder.hierarchies, ladder.kept[at], tiers)
+    keepable(ladder.hierarchies, ladder.kept[at], tiers)
+  }
+}
+
+proof fn keepable(hierarchies: [Hierarchy], positions: [Position], tiers: [Text]) {
+  require names_each_tier_once(hierarchies), are_positions_of(hierarchies, positions, tiers)
+  require tiers.all_distinct(tier => tier)
+  claim can_keep(hierarchies, tiers)
+}
+
+proof fn kept_by_a_level(ladder: Ladder, scope: Scope, positions: [Position]) {
+  spec tiers = scope.labels.map(label => label.tier)
+
+  require can_keep(ladder.hierarchies, tiers),
+    are_positions_of(ladder.hierarchies, positions, tiers)
+
+  claim scope.labels.all_distinct(label => label.tier)
+  claim every at, level in ladder.levels {
+    (ladder.kept[at] == positions) == level.keeps_just(scope)
+  } by {
+    if level.keeps_just(scope) {
+      positions_agree(ladder.hierarchies, ladder.kept[at], positions, level.keeps)
+    }
+  }
+}
+
 spec fn Ladder.has_tiers(self, scope: Scope, positions: [Position]) -> Bool {
   scope.labels.size == positions.size
     and every i, position in positions { is_at(@hierarchies, position, scope.labels[i].tier) }
