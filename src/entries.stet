@@ -18,35 +18,68 @@ pub type Entries<V: Owned + Copy> {
     if fails { identical(self, old self) }
   }
 
-pub fn Entries.new(take ladder: Ladder) -> Entries<V> { Entries { ladder, entries: Map() } }
+pub fn Entries.new(take ladder: Ladder) -> Entries<V> {
+  claim identical(result.ladder, old ladder) and result.entries.is_empty()
+
+  Entries { ladder, entries: Map() }
+}
 
 // Sets a scope's entry, for every level that keeps those tiers. Returns the one that it replaces.
 pub fn Entries.put(edit self, scope: Scope, take entry: Entry<V>) -> ignorable Entry<V>?
     fails Problem {
+  claim succeeds == @ladder.accepts_scope(scope)
+  claim if succeeds {
+    @ladder.changes_only(old @entries, @entries, scope, some(old entry))
+  }
+
+  claim if succeeds { @ladder.holds_at(old @entries, scope, result) }
+  claim identical(@ladder, old @ladder)
+
   @entries.put(@ladder.resolve(scope), entry)
 }
 
 // Returns a scope's entry, whether or not it would qualify.
 pub fn Entries.get(self, scope: Scope) -> read Entry<V>? fails Problem {
+  claim succeeds == @ladder.accepts_scope(scope)
+  claim if succeeds { @ladder.holds_at(@entries, scope, result) }
+
   try @entries.get(@ladder.resolve(scope))
 }
 
 pub fn Entries.remove(edit self, scope: Scope) -> ignorable Entry<V>? fails Problem {
+  claim succeeds == @ladder.accepts_scope(scope)
+  claim if succeeds { @ladder.changes_only(old @entries, @entries, scope, none) }
+  claim if succeeds { @ladder.holds_at(old @entries, scope, result) }
+  claim identical(@ladder, old @ladder)
+
   @entries.swap_remove(@ladder.resolve(scope))
 }
 
 // Adds a name at a tier, followed by the names above it.
 pub fn Entries.add_path(edit self, tier: Str, path: [Text]) fails Problem {
+  claim succeeds == (old @ladder).accepts_path(tier, path)
+  claim if succeeds { @ladder.is_with_path(old @ladder, tier, path) }
+  claim identical(@entries, old @entries)
+
   @ladder.add_path(tier, path)
 }
 
 // Ends every search that reaches this scope. An entry that's there is kept, but isn't used.
 pub fn Entries.stop(edit self, scope: Scope, take note: Text) fails Problem {
+  claim succeeds == (old @ladder).accepts_scope(scope)
+  claim if succeeds { @ladder.is_with_stop(old @ladder, scope, old note) }
+  claim identical(@entries, old @entries)
+
   @ladder.stop(scope, note)
 }
 
 // Returns the stop's note, or none if there was no stop.
 pub fn Entries.lift_stop(edit self, scope: Scope) -> ignorable Text? fails Problem {
+  claim succeeds == (old @ladder).accepts_scope(scope)
+  claim if succeeds { @ladder.is_with_stop(old @ladder, scope, none) }
+  claim if succeeds { (old @ladder).holds_at((old @ladder).stops, scope, result) }
+  claim identical(@entries, old @entries)
+
   @ladder.lift_stop(scope)
 }
 

@@ -74,14 +74,8 @@ pub fn Ladder.add_path(edit self, tier: Str, path: [Text]) fails Problem {
 // Ends every search that reaches this scope, whatever evidence is there. A stop never expires.
 pub fn Ladder.stop(edit self, scope: Scope, take note: Text) fails Problem {
   claim if fails { identical(self, old self) }
-  claim if succeeds {
-    every other: Scope {
-      @stops.get(other)
-        == if other == (old self).resolve(scope) { old note } else { (old self).stops.get(other) }
-    }
-  }
-
-  claim identical(self, Ladder { ..old self, stops: @stops })
+  claim succeeds == (old self).accepts_scope(scope)
+  claim if succeeds { @is_with_stop(old self, scope, old note) }
 
   @stops.put(@resolve(scope), note)
 }
@@ -89,14 +83,10 @@ pub fn Ladder.stop(edit self, scope: Scope, take note: Text) fails Problem {
 // Returns the stop's note, or none if there was no stop.
 pub fn Ladder.lift_stop(edit self, scope: Scope) -> ignorable Text? fails Problem {
   claim if fails { identical(self, old self) }
+  claim succeeds == (old self).accepts_scope(scope)
   claim if succeeds {
-    every other: Scope {
-      @stops.get(other)
-        == if other == (old self).resolve(scope) { none } else { (old self).stops.get(other) }
-    }
+    @is_with_stop(old self, scope, none) and (old self).holds_at((old self).stops, scope, result)
   }
-
-  claim identical(self, Ladder { ..old self, stops: @stops })
 
   @stops.swap_remove(@resolve(scope))
 }
@@ -150,7 +140,9 @@ internal fn Ladder.scopes_of(self, key: [Text]) -> List<Scope> fails Problem {
 // since a misspelled entry would otherwise be passed over in silence.
 internal fn Ladder.resolve(self, scope: Scope) -> Scope fails Problem {
   claim succeeds == @accepts_scope(scope)
-  claim if succeeds { @is_form_of(result, scope) }
+  claim if succeeds {
+    every other: Scope { @is_form_of(other, scope) == (other == result) }
+  }
 
   // It's the scope of just the keys beneath the given one, at just the levels that keep its tiers.
   claim if succeeds {
@@ -183,6 +175,7 @@ internal fn Ladder.resolve(self, scope: Scope) -> Scope fails Problem {
 
   resolved = Scope { labels }
   proof met_in_its_form(self, scope, resolved)
+  proof has_one_form(self, scope, resolved)
   resolved
 }
 
@@ -279,6 +272,37 @@ internal spec fn Ladder.is_with_path(self, before: Ladder, tier: Str, path: [Tex
         identical(@hierarchies[part], was)
       }
     }
+}
+
+// Whether this is an earlier ladder with a scope's stop set or lifted, and no other change.
+internal spec fn Ladder.is_with_stop(self, before: Ladder, scope: Scope, note: Text?) -> Bool {
+  identical(self, Ladder { ..before, stops: @stops })
+    and before.changes_only(before.stops, @stops, scope, note)
+}
+
+// Whether a map has this value, or nothing if it's none, for a scope that a caller gave.
+internal spec fn Ladder.holds_at<T: Owned>(
+  self,
+  map: Map<Scope, T>,
+  given: Scope,
+  value: T?,
+) -> Bool {
+  any scope: Scope {
+    @is_form_of(scope, given) and identical(map.get(scope), value)
+  }
+}
+
+// Whether a map now has this value for a scope that a caller gave, and what it had for the others.
+internal spec fn Ladder.changes_only<T: Owned>(
+  self,
+  before: Map<Scope, T>,
+  after: Map<Scope, T>,
+  given: Scope,
+  value: T?,
+) -> Bool {
+  @holds_at(after, given, value) and every other: Scope {
+    @is_form_of(other, given) or identical(after.get(other), before.get(other))
+  }
 }
 
 // Whether a scope has one label for each tier that the level names, and no others.

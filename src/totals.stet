@@ -34,6 +34,8 @@ pub type Totals {
   }
 
 pub fn Totals.new(take ladder: Ladder) -> Totals {
+  claim identical(result.ladder, old ladder) and result.observations.is_empty()
+
   Totals { ladder, observations: Map(), timelines: Map() }
 }
 
@@ -104,6 +106,7 @@ pub fn Totals.remove(edit self, id: Str) -> ignorable Observation? {
 // Removes the observations that match, and returns how many did. Nothing is removed just for being
 // old, so a long-running program frees its memory with this.
 pub fn Totals.remove_where(edit self, matches: pure fn(Observation) -> Bool) -> ignorable Size {
+  claim result == (old @observations).values().count(each => matches(each))
   claim identical(@ladder, old @ladder)
   claim every id: Text {
     @observations.get(id)
@@ -129,16 +132,29 @@ pub fn Totals.remove_where(edit self, matches: pure fn(Observation) -> Bool) -> 
 
 // Adds a name at a tier, followed by the names above it.
 pub fn Totals.add_path(edit self, tier: Str, path: [Text]) fails Problem {
+  claim succeeds == (old @ladder).accepts_path(tier, path)
+  claim if succeeds { @ladder.is_with_path(old @ladder, tier, path) }
+  claim identical(@observations, old @observations)
+
   @ladder.add_path(tier, path)
 }
 
 // Ends every search that reaches this scope. Its observations still count in other scopes.
 pub fn Totals.stop(edit self, scope: Scope, take note: Text) fails Problem {
+  claim succeeds == (old @ladder).accepts_scope(scope)
+  claim if succeeds { @ladder.is_with_stop(old @ladder, scope, old note) }
+  claim identical(@observations, old @observations)
+
   @ladder.stop(scope, note)
 }
 
 // Returns the stop's note, or none if there was no stop.
 pub fn Totals.lift_stop(edit self, scope: Scope) -> ignorable Text? fails Problem {
+  claim succeeds == (old @ladder).accepts_scope(scope)
+  claim if succeeds { @ladder.is_with_stop(old @ladder, scope, none) }
+  claim if succeeds { (old @ladder).holds_at((old @ladder).stops, scope, result) }
+  claim identical(@observations, old @observations)
+
   @ladder.lift_stop(scope)
 }
 

@@ -46,6 +46,22 @@ proof fn met_in_its_form(ladder: Ladder, given: Scope, scope: Scope) {
   }
 }
 
+// So "the" entry or stop at a scope makes sense, in whatever order its labels are given.
+internal proof fn has_one_form(ladder: Ladder, given: Scope, scope: Scope) {
+  require ladder.accepts_scope(given), ladder.is_form_of(scope, given)
+  claim every other: Scope {
+    if ladder.is_form_of(other, given) { other == scope }
+  } by {
+    if ladder.levels.find_where(level => level.keeps_just(given)) is some(level) {
+      tiers_as_declared(ladder, level, scope)
+      tiers_as_declared(ladder, level, other)
+      prove ladder.has_tiers(scope, ladder.kept[level])
+      prove ladder.has_tiers(other, ladder.kept[level])
+      prove every i, label in scope.labels { other.labels[i] == label }
+    }
+  }
+}
+
 proof fn a_level_can_keep(ladder: Ladder, scope: Scope) {
   spec tiers = scope.labels.map(label => label.tier)
   claim every at, level in ladder.levels {
