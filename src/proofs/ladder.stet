@@ -33,6 +33,29 @@ pub proof fn a_reached_scope_is_accepted(ladder: Ladder, key: [Text], level: Siz
   }
 }
 
+internal proof fn met_in_any_form(ladder: Ladder, given: Scope, key: [Text]) {
+  claim every level in 0..ladder.levels.size {
+    every scope: Scope {
+      if ladder.meets(key, level, given) and ladder.is_form_of(scope, given) {
+        ladder.widens_to(key, level, scope) and every other: Scope {
+          if ladder.widens_to(key, level, other) { other == scope }
+        }
+      }
+    }
+  } by {
+    widens_as_declared(ladder, key, level, scope)
+    widens_one_way(ladder, key, level)
+  }
+}
+
+internal proof fn widens_one_way(ladder: Ladder, key: [Text], level: Int) {
+  claim every a: Scope {
+    every b: Scope {
+      if ladder.widens_to(key, level, a) and ladder.widens_to(key, level, b) { a == b }
+    }
+  }
+}
+
 proof fn met_in_its_form(ladder: Ladder, given: Scope, scope: Scope) {
   require ladder.is_form_of(scope, given), given.labels.all_distinct(label => label.tier)
   claim every key: List<Text> {
@@ -47,7 +70,7 @@ proof fn met_in_its_form(ladder: Ladder, given: Scope, scope: Scope) {
 }
 
 // So "the" entry or stop at a scope makes sense, in whatever order its labels are given.
-internal proof fn has_one_form(ladder: Ladder, given: Scope, scope: Scope) {
+proof fn has_one_form(ladder: Ladder, given: Scope, scope: Scope) {
   require ladder.accepts_scope(given), ladder.is_form_of(scope, given)
   claim every other: Scope {
     if ladder.is_form_of(other, given) { other == scope }
