@@ -99,6 +99,9 @@ internal fn Ladder.check_key(self, key: [Text]) fails Problem {
 
 internal fn Ladder.widen(self, key: [Text], level: Size) -> Widened {
   claim every scope: Scope { @widens_to(key, level, scope) == (result == :scope(scope)) }
+  claim every label: Label {
+    @first_lacks(key, level, label) == (result == :unknown(label))
+  }
 
   var labels = List<Label>()
   for at, position in @kept[level] {
@@ -372,6 +375,21 @@ spec fn Ladder.is_label(self, key: [Text], position: Position, label: Label) -> 
     and hierarchy.tiers.get(position.depth) is some(tier)
     and tier == label.tier
     and hierarchy.is_under(name, position.depth, label.name)
+}
+
+// Whether this is the first of the key's names that a level needs and its hierarchy lacks.
+internal spec fn Ladder.first_lacks(self, key: [Text], level: Int, label: Label) -> Bool {
+  positions = @kept.get(level) else return false
+  any at, position in positions {
+    @lacks(key, position.part)
+      and label.tier == @hierarchies[position.part].tiers[0]
+      and label.name == key[position.part]
+      and every i in 0..at { not @lacks(key, positions[i].part) }
+  }
+}
+
+spec fn Ladder.lacks(self, key: [Text], part: Size) -> Bool {
+  part < @hierarchies.size and part < key.size and not @hierarchies[part].has_name(0, key[part])
 }
 
 // Whether this is the key's scope at any level.

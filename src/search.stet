@@ -1,7 +1,7 @@
 // The search itself, which is the same for fixed entries and for totals.
 
 import ./answer { Answer, Found, Miss, Outcome, Reason, Stop }
-import ./ladder { Ladder, Level }
+import ./ladder { Ladder, Level, widens_one_way }
 import ./scope { Scope }
 
 // What a table makes of one scope at one level.
@@ -67,7 +67,8 @@ internal spec fn is_first_that_decides<V: Owned>(
       some(scope) => ladder.widens_to(key, level, scope)
         and ladder.stops.get(scope) is none
         and is_true(ladder.levels[level], scope, :falls_short(miss.reason))
-      none => miss.reason is :unknown_name(_)
+      none => miss.reason is :unknown_name(label)
+        and ladder.first_lacks(key, level, label)
         and every scope: Scope { not ladder.widens_to(key, level, scope) }
     }
   }
@@ -83,4 +84,37 @@ internal spec fn is_first_that_decides<V: Owned>(
       and ladder.stops.get(stop.scope) == stop.note
     :exhausted => last == ladder.levels.size
   }
+}
+
+// If two tables agree on the one true verdict for each scope, they have the same one right answer.
+internal proof fn has_one_answer<V: Owned>(
+  first: Answer<V>,
+  second: Answer<V>,
+  ladder: Ladder,
+  key: [Text],
+  first_is_true: fn(Level, Scope, Verdict<V>) -> Bool,
+  second_is_true: fn(Level, Scope, Verdict<V>) -> Bool,
+) {
+  require is_first_that_decides(first, ladder, key, first_is_true)
+  require is_first_that_decides(second, ladder, key, second_is_true)
+  require every level: Level {
+    every scope: Scope {
+      every x: Verdict<V> {
+        every y: Verdict<V> {
+          if first_is_true(level, scope, x) and second_is_true(level, scope, y) { identical(x, y) }
+        }
+      }
+    }
+  }
+
+  claim identical(first, second)
+
+  both = min(first.misses.size, second.misses.size)
+  widens_one_way(ladder, key, both)
+  prove first.misses.size == second.misses.size
+  prove every level in 0..both { first.misses[level] == second.misses[level] } by {
+    widens_one_way(ladder, key, level)
+  }
+
+  prove identical(first.outcome, second.outcome)
 }

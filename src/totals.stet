@@ -1,10 +1,12 @@
 // A table of observations, each of which is totaled at every level.
 
+part proofs/totals
+
 import ./answer { Answer }
 import ./ladder { Ladder, Level }
 import ./problem { Problem }
 import ./scope { Scope }
-import ./search { Verdict, climb, is_first_that_decides }
+import ./search { Verdict, climb, has_one_answer, is_first_that_decides }
 import ./timeline { Measure, Reading, Timeline }
 import ./total { Total }
 import ./window { Window }
@@ -252,7 +254,7 @@ spec fn Totals.are_sources(self, sources: SpecSet<Text>, scope: Scope, window: W
   }
 }
 
-// Whether a verdict is true of the observations in a scope. Just one verdict ever is.
+// Whether a verdict is true of the observations in a scope.
 spec fn Totals.bears_out(
   self,
   level: Level,
@@ -288,24 +290,5 @@ spec fn Totals.bears_out(
 spec fn Totals.has_other_source(self, scope: Scope, source: Str) -> Bool {
   any _, observation in @observations {
     @ladder.covers(scope, observation.key) and observation.source != source
-  }
-}
-
-proof fn one_source_is_not_two(
-  table: Totals,
-  level: Level,
-  scope: Scope,
-  now: Moment,
-  total: Total,
-) {
-  require table.bears_out(level, scope, now, :qualifies(total)), level.min_sources >= 2
-  claim every source: Text { table.has_other_source(scope, source) }
-
-  window = Window { now, max_age: level.max_age }
-  prove every source: Text { table.has_other_source(scope, source) } by {
-    if not table.has_other_source(scope, source) {
-      prove table.measure(scope, :count_from(source, window)) > 0
-      prove table.are_sources(SpecSet<Text>().with_key(source), scope, window)
-    }
   }
 }

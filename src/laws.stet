@@ -6,7 +6,54 @@ import ./entries { Entries, Entry }
 import ./ladder { Ladder, met_in_any_form }
 import ./scope { Scope }
 import ./total { Total }
-import ./totals { Observation, Totals }
+import ./totals { Observation, Totals, history_is_ignored }
+
+// Removing an observation gives the answers that there would have been without it, whatever other
+// observations came and went in between.
+pub fn remove_restores(
+  table: Totals,
+  id: Text,
+  observation: Observation,
+  between: [Report],
+  key: [Text],
+  now: Moment,
+) -> Bool {
+  claim if succeeds { result }
+  claim succeeds
+    == (not table.observations.has(id)
+      and observation.key.size == key.size == table.ladder.hierarchies.size
+      and table.ladder.places(observation.key))
+
+  var with_it = copy table, without_it = copy table
+  with_it.add(id, observation)
+  for report in between {
+    invariant identical(with_it.ladder, table.ladder) and identical(without_it.ladder, table.ladder)
+    invariant not without_it.observations.has(id) and every other: Text {
+      other == id or with_it.observations.get(other) == without_it.observations.get(other)
+    }
+
+    if report.id == id { continue }
+    file(edit with_it, report)
+    file(edit without_it, report)
+  }
+
+  with_it.remove(id)
+  restored = with_it.lookup(key, now)
+  expected = without_it.lookup(key, now)
+  proof history_is_ignored(with_it, without_it, key, now)
+  restored == expected
+}
+
+// With no observation, this withdraws the one that has the id.
+pub data Report { id: Text, observation: Observation? }
+
+fn file(edit table: Totals, report: Report) {
+  if report.observation is some(observation) {
+    table.add(report.id, observation) catch _ {}
+  } else {
+    table.remove(report.id)
+  }
+}
 
 // A stop that was accepted is met by every key beneath it, whatever is observed or named later.
 pub fn stop_totals(
@@ -17,10 +64,13 @@ pub fn stop_totals(
   key: [Text],
   now: Moment,
 ) -> Answer<Total> {
+  claim succeeds
+    == ((old table).ladder.accepts_scope(scope) and key.size == old table.ladder.hierarchies.size)
   claim if succeeds { is_stopped_by(result, table.ladder, key, scope, note) }
 
   table.stop(scope, note)
   for change in later {
+    invariant table.ladder.hierarchies.size == old table.ladder.hierarchies.size
     invariant table.ladder.holds_at(table.ladder.stops, scope, some(note))
 
     apply(edit table, change)
@@ -38,6 +88,8 @@ pub fn stop_entries(
   key: [Text],
   now: Moment,
 ) -> Answer<Text> {
+  claim succeeds
+    == ((old table).ladder.accepts_scope(scope) and key.size == old table.ladder.hierarchies.size)
   claim if succeeds { is_stopped_by(result, table.ladder, key, scope, note) }
 
   table.stop(scope, note)
@@ -55,6 +107,8 @@ pub fn put_entry(
   key: [Text],
   now: Moment,
 ) -> Answer<Text> {
+  claim succeeds
+    == ((old table).ladder.accepts_scope(scope) and key.size == old table.ladder.hierarchies.size)
   claim if succeeds {
     every at, level in table.ladder.levels {
       if table.ladder.meets(key, at, scope)
