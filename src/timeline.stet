@@ -1,7 +1,8 @@
 // The observations in one scope, kept so that any span of time can be totaled quickly.
 //
-// They're in order of time, in blocks that each keep their own totals. A query only opens the two
-// blocks at the ends of its window, and an edit only moves the readings of one block.
+// They're in order of time, then source and then value, in blocks that each keep their own totals.
+// A query only opens the two blocks at the ends of its window, and an edit only moves the readings
+// of one block.
 
 import ./total { Total }
 import ./window { Window }
@@ -25,7 +26,7 @@ type Block {
   sum: i128,
   counts: Map<Text, Int>,  // How many of the readings each source has, if it has any.
 }
-  claim in_time_order(@readings)
+  claim in_order(@readings)
   claim @sum == @readings.sum(reading => reading.value)
   claim every source: Text {
     (@counts.get(source) else 0) == @readings.count(reading => reading.source == source)
@@ -73,6 +74,8 @@ fn Timeline.split(edit self, at: Size) {
 
 // Takes out one copy of a reading, which has to be there.
 internal fn Timeline.remove(edit self, reading: Reading) {
+  proved require @tally(:copies(reading)) > 0
+  claim never panics
   claim every measure: Measure {
     @tally(measure) == (old self).tally(measure) - measure.of(reading)
   }
@@ -168,7 +171,7 @@ fn Timeline.first_block_reaching(self, reading: Reading) -> Size {
 }
 
 fn Block.of(take readings: List<Reading>) -> Block {
-  proved require in_time_order(readings)
+  proved require in_order(readings)
   claim result.readings == old readings
 
   var sum: i128 = 0, counts = Map<Text, Int>()
@@ -183,8 +186,8 @@ fn Block.of(take readings: List<Reading>) -> Block {
 fn Block.add(edit self, take reading: Reading) {
   claim @readings.size == old @readings.size + 1
   claim if old @readings.size > 0 {
-    @first().at == min((old self).first().at, old reading.at)
-      and @last().at == max((old self).last().at, old reading.at)
+    @first() == (if old reading < (old self).first() { old reading } else { (old self).first() })
+      and @last() == if old reading < (old self).last() { (old self).last() } else { old reading }
   }
 
   claim every measure: Measure {
@@ -198,12 +201,15 @@ fn Block.add(edit self, take reading: Reading) {
 }
 
 fn Block.remove(edit self, reading: Reading) {
+  proved require @readings.has(reading)
+  claim never panics
   claim every measure: Measure {
     @tally(measure) == (old self).tally(measure) - measure.of(reading)
   }
 
   at = @readings.partition_point(each => each < reading)
   if @readings.remove(at) != reading { panic("only a reading that was added is removed") }
+  proof sum_fits(@readings)
   @sum -= reading.value
   @counts[reading.source] -= 1
   if @counts[reading.source] == 0 { @counts.swap_remove(reading.source) }
@@ -212,7 +218,7 @@ fn Block.remove(edit self, reading: Reading) {
 fn Block.split_off_upper_half(edit self) -> Block {
   proved require @readings.size >= 2
   claim @is_before(result)
-  claim @first().at == (old self).first().at and result.last().at == (old self).last().at
+  claim @first() == (old self).first() and result.last() == (old self).last()
   claim every measure: Measure {
     @tally(measure) + result.tally(measure) == (old self).tally(measure)
   }
@@ -260,7 +266,12 @@ fn Block.overlaps(self, window: Window) -> Bool {
 // The claims are written in terms of these definitions, which are never compiled.
 
 // Each of the things that a lookup adds up, so that one claim can cover them all.
-internal type Measure = all | count(Window) | sum(Window) | count_from(Text, Window)
+internal type Measure =
+  | all
+  | count(Window)
+  | sum(Window)
+  | count_from(Text, Window)
+  | copies(Reading)
 
 // What one reading adds to a measure.
 internal spec fn Measure.of(self, reading: Reading) -> Int {
@@ -269,6 +280,7 @@ internal spec fn Measure.of(self, reading: Reading) -> Int {
     :count(window) => Int(window.has(reading.at))
     :sum(window) => if window.has(reading.at) { reading.value } else { 0 }
     :count_from(source, window) => Int(window.has(reading.at) and reading.source == source)
+    :copies(other) => Int(reading == other)
   }
 }
 
@@ -289,11 +301,19 @@ spec fn Block.has_source(self, source: Str, window: Window) -> Bool {
 }
 
 spec fn Block.is_before(self, other: Block) -> Bool {
-  @readings.last() is some(last) and other.readings.first() is some(first) and last.at <= first.at
+  @readings.last() is some(last) and other.readings.first() is some(first) and last <= first
 }
 
-spec fn in_time_order(readings: [Reading]) -> Bool {
+spec fn in_order(readings: [Reading]) -> Bool {
   every j in 0..readings.size {
-    every i in 0..j { readings[i].at <= readings[j].at }
+    every i in 0..j { readings[i] <= readings[j] }
   }
+}
+
+proof fn sum_fits(readings: [Reading]) {
+  claim -(1 << 63) * readings.size
+    <= readings.sum(reading => reading.value)
+    <= (1 << 63) * readings.size
+
+  sum_bounds(readings, reading => reading.value, -(1 << 63), 1 << 63)
 }
