@@ -19,6 +19,7 @@ pub type Entries<V: Owned + Copy> {
   }
 
 pub fn Entries.new(take ladder: Ladder) -> Entries<V> {
+  claim never panics
   claim identical(result.ladder, old ladder) and result.entries.is_empty()
 
   Entries { ladder, entries: Map() }
@@ -27,6 +28,7 @@ pub fn Entries.new(take ladder: Ladder) -> Entries<V> {
 // Sets a scope's entry, for every level that keeps those tiers. Returns the one that it replaces.
 pub fn Entries.put(edit self, scope: Scope, take entry: Entry<V>) -> ignorable Entry<V>?
     fails Problem {
+  claim never panics
   claim succeeds == @ladder.accepts_scope(scope)
   claim if succeeds {
     @ladder.changes_only(old @entries, @entries, scope, some(old entry))
@@ -40,6 +42,7 @@ pub fn Entries.put(edit self, scope: Scope, take entry: Entry<V>) -> ignorable E
 
 // Returns a scope's entry, whether or not it would qualify.
 pub fn Entries.get(self, scope: Scope) -> read Entry<V>? fails Problem {
+  claim never panics
   claim succeeds == @ladder.accepts_scope(scope)
   claim if succeeds { @ladder.holds_at(@entries, scope, result) }
 
@@ -47,6 +50,7 @@ pub fn Entries.get(self, scope: Scope) -> read Entry<V>? fails Problem {
 }
 
 pub fn Entries.remove(edit self, scope: Scope) -> ignorable Entry<V>? fails Problem {
+  claim never panics
   claim succeeds == @ladder.accepts_scope(scope)
   claim if succeeds { @ladder.changes_only(old @entries, @entries, scope, none) }
   claim if succeeds { @ladder.holds_at(old @entries, scope, result) }
@@ -57,6 +61,7 @@ pub fn Entries.remove(edit self, scope: Scope) -> ignorable Entry<V>? fails Prob
 
 // Adds a name at a tier, followed by the names above it.
 pub fn Entries.add_path(edit self, tier: Str, path: [Text]) fails Problem {
+  claim never panics
   claim succeeds == (old @ladder).accepts_path(tier, path)
   claim if succeeds { @ladder.is_with_path(old @ladder, tier, path) }
   claim identical(@entries, old @entries)
@@ -66,6 +71,7 @@ pub fn Entries.add_path(edit self, tier: Str, path: [Text]) fails Problem {
 
 // Ends every search that reaches this scope. An entry that's there is kept, but isn't used.
 pub fn Entries.stop(edit self, scope: Scope, take note: Text) fails Problem {
+  claim never panics
   claim succeeds == (old @ladder).accepts_scope(scope)
   claim if succeeds { @ladder.is_with_stop(old @ladder, scope, old note) }
   claim identical(@entries, old @entries)
@@ -75,6 +81,7 @@ pub fn Entries.stop(edit self, scope: Scope, take note: Text) fails Problem {
 
 // Returns the stop's note, or none if there was no stop.
 pub fn Entries.lift_stop(edit self, scope: Scope) -> ignorable Text? fails Problem {
+  claim never panics
   claim succeeds == (old @ladder).accepts_scope(scope)
   claim if succeeds { @ladder.is_with_stop(old @ladder, scope, none) }
   claim if succeeds { (old @ladder).holds_at((old @ladder).stops, scope, result) }
@@ -85,6 +92,7 @@ pub fn Entries.lift_stop(edit self, scope: Scope) -> ignorable Text? fails Probl
 
 // The key has a name from the narrowest tier of each hierarchy, in their order.
 pub fn Entries.lookup(self, key: [Text], now: Moment) -> Answer<V> fails Problem {
+  claim never panics
   claim fails == (key.size != @ladder.hierarchies.size)
   claim if succeeds {
     is_first_that_decides(

@@ -18,6 +18,7 @@ pub type Hierarchy {
 
 // Each path has a name for every tier, as in ["Leeds", "Yorkshire", "England"].
 pub fn Hierarchy.new(tiers: [Text], paths: [List<Text>] = []) -> Hierarchy fails Problem {
+  claim never panics
   claim succeeds == (tiers.size >= 1 and tiers.all_distinct(tier => tier) and agree(tiers, paths))
   claim if succeeds { result.tiers == tiers }
   claim if succeeds {
@@ -58,6 +59,7 @@ pub fn Hierarchy.new(tiers: [Text], paths: [List<Text>] = []) -> Hierarchy fails
 
 // Adds a name at a tier, followed by the names above it. Any of them may be known already.
 pub fn Hierarchy.add_path(edit self, tier: Str, path: [Text]) fails Problem {
+  claim never panics
   claim if fails { identical(self, old self) }
   claim @extends(old self)
   claim succeeds == (old self).accepts(tier, path)
@@ -123,12 +125,15 @@ internal fn Hierarchy.knows(self, depth: Size, name: Str) -> Bool {
 
 // Returns what a name of the narrowest tier is called at a depth, or none if it isn't known.
 internal fn Hierarchy.generalize(self, name: Str, depth: Size) -> Text? {
+  proved require depth < @tiers.size
+  claim never panics
   claim every group: Text { @is_under(name, depth, group) == (result == group) }
 
   if depth == 0 {
     return if @knows(0, name) { Text(name) } else { none }
   }
 
+  prove is_linked(@ancestors, 0, name)
   above = try @ancestors[0].get(name)
   above[depth - 1]
 }

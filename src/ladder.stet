@@ -41,6 +41,7 @@ internal type Widened = scope(Scope) | unknown(Label)
 // needn't be wider than the one before, and may keep the same tiers with other limits.
 pub fn Ladder.new(take hierarchies: List<Hierarchy>, take levels: List<Level>) -> Ladder
     fails Problem {
+  claim never panics
   claim succeeds == is_sensible(old hierarchies, old levels)
   claim if succeeds {
     identical(result.hierarchies, old hierarchies)
@@ -62,6 +63,7 @@ pub fn Ladder.new(take hierarchies: List<Hierarchy>, take levels: List<Level>) -
 
 // Adds a path to the hierarchy that has this tier.
 pub fn Ladder.add_path(edit self, tier: Str, path: [Text]) fails Problem {
+  claim never panics
   claim if fails { identical(self, old self) }
   claim @extends(old self)
   claim succeeds == (old self).accepts_path(tier, path)
@@ -73,6 +75,7 @@ pub fn Ladder.add_path(edit self, tier: Str, path: [Text]) fails Problem {
 
 // Ends every search that reaches this scope, whatever evidence is there. A stop never expires.
 pub fn Ladder.stop(edit self, scope: Scope, take note: Text) fails Problem {
+  claim never panics
   claim if fails { identical(self, old self) }
   claim succeeds == (old self).accepts_scope(scope)
   claim if succeeds { @is_with_stop(old self, scope, old note) }
@@ -82,6 +85,7 @@ pub fn Ladder.stop(edit self, scope: Scope, take note: Text) fails Problem {
 
 // Returns the stop's note, or none if there was no stop.
 pub fn Ladder.lift_stop(edit self, scope: Scope) -> ignorable Text? fails Problem {
+  claim never panics
   claim if fails { identical(self, old self) }
   claim succeeds == (old self).accepts_scope(scope)
   claim if succeeds {
@@ -98,6 +102,8 @@ internal fn Ladder.check_key(self, key: [Text]) fails Problem {
 }
 
 internal fn Ladder.widen(self, key: [Text], level: Size) -> Widened {
+  proved require key.size == @hierarchies.size and level < @levels.size
+  claim never panics
   claim every scope: Scope { @widens_to(key, level, scope) == (result == :scope(scope)) }
   claim every label: Label {
     @first_lacks(key, level, label) == (result == :unknown(label))

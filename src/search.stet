@@ -12,6 +12,7 @@ internal fn climb<V: Owned>(
   key: [Text],
   judge: pure fn(Level, Scope) -> Verdict<V>,
 ) -> Answer<V> {
+  proved require key.size == ladder.hierarchies.size
   claim is_first_that_decides(
     result,
     ladder,
@@ -38,6 +39,8 @@ fn attempt<V: Owned>(
   level: Size,
   judge: pure fn(Level, Scope) -> Verdict<V>,
 ) -> Attempt<V> {
+  proved require key.size == ladder.hierarchies.size and level < ladder.levels.size
+
   scope = match take ladder.widen(key, level) {
     :scope(known) => known
     :unknown(label) => return :misses(Miss { level, scope: none, reason: :unknown_name(label) })

@@ -87,6 +87,8 @@ internal fn Timeline.remove(edit self, reading: Reading) {
 
 // Returns none if the window has no readings.
 internal fn Timeline.total(self, window: Window) -> Total? {
+  proved require @tally(:all) <= 1 << 56
+  claim never panics
   claim (result?.count else 0) == @tally(:count(window))
   claim if result is some(total) { total.sum == @tally(:sum(window)) }
 
@@ -94,12 +96,20 @@ internal fn Timeline.total(self, window: Window) -> Total? {
   for at, block in @blocks {
     invariant count == @blocks[..at].sum(each => each.tally(:count(window)))
     invariant sum == @blocks[..at].sum(each => each.tally(:sum(window)))
+    invariant 0 <= count <= @blocks[..at].sum(each => each.tally(:all))
+    invariant -(1 << 63) * count <= sum <= (1 << 63) * count
 
+    prove count + block.readings.size <= @tally(:all)
+    proof sum_fits(block.readings)
+    spec before = count
     if block.is_inside(window) {
       count += block.readings.size
       sum += block.sum
     } else if block.overlaps(window) {
-      for reading in block.readings {
+      for done, reading in block.readings {
+        invariant before <= count <= before + done
+        invariant -(1 << 63) * count <= sum <= (1 << 63) * count
+
         if window.has(reading.at) {
           count += 1
           sum += reading.value
@@ -194,6 +204,7 @@ fn Block.add(edit self, take reading: Reading) {
     @tally(measure) == (old self).tally(measure) + measure.of(old reading)
   }
 
+  proof sum_fits(@readings)
   @sum += reading.value
   @counts.increment(reading.source)
   at = @readings.partition_point(each => each <= reading)

@@ -23,7 +23,9 @@ pub type Totals {
 }
   // An observation counts once in each of its key's scopes, of which it has one at every level,
   // and nothing else counts.
-  claim every _, observation in @observations { @ladder.places(observation.key) }
+  claim every _, observation in @observations {
+    observation.key.size == @ladder.hierarchies.size and @ladder.places(observation.key)
+  }
   claim every scope: Scope {
     every measure: Measure {
       tally(@timelines, scope, measure) == observed(@observations, @ladder, scope, measure)
@@ -36,6 +38,7 @@ pub type Totals {
   }
 
 pub fn Totals.new(take ladder: Ladder) -> Totals {
+  claim never panics
   claim identical(result.ladder, old ladder) and result.observations.is_empty()
 
   Totals { ladder, observations: Map(), timelines: Map() }
@@ -43,6 +46,7 @@ pub fn Totals.new(take ladder: Ladder) -> Totals {
 
 // An id that's in use is refused, so an observation that's delivered twice still counts once.
 pub fn Totals.add(edit self, id: Str, take observation: Observation) fails Problem {
+  claim never panics
   claim succeeds
     == (not (old @observations).has(id)
       and (old observation).key.size == @ladder.hierarchies.size
@@ -76,6 +80,7 @@ pub fn Totals.add(edit self, id: Str, take observation: Observation) fails Probl
 
 // Takes an observation out of every level and returns it, or returns none if the id isn't in use.
 pub fn Totals.remove(edit self, id: Str) -> ignorable Observation? {
+  claim never panics
   claim result == (old @observations).get(id)
   claim identical(@ladder, old @ladder)
   claim every other: Text {
@@ -108,6 +113,7 @@ pub fn Totals.remove(edit self, id: Str) -> ignorable Observation? {
 // Removes the observations that match, and returns how many did. Nothing is removed just for being
 // old, so a long-running program frees its memory with this.
 pub fn Totals.remove_where(edit self, matches: pure fn(Observation) -> Bool) -> ignorable Size {
+  claim never panics
   claim result == (old @observations).values().count(each => matches(each))
   claim identical(@ladder, old @ladder)
   claim every id: Text {
@@ -134,6 +140,7 @@ pub fn Totals.remove_where(edit self, matches: pure fn(Observation) -> Bool) -> 
 
 // Adds a name at a tier, followed by the names above it.
 pub fn Totals.add_path(edit self, tier: Str, path: [Text]) fails Problem {
+  claim never panics
   claim succeeds == (old @ladder).accepts_path(tier, path)
   claim if succeeds { @ladder.is_with_path(old @ladder, tier, path) }
   claim identical(@observations, old @observations)
@@ -143,6 +150,7 @@ pub fn Totals.add_path(edit self, tier: Str, path: [Text]) fails Problem {
 
 // Ends every search that reaches this scope. Its observations still count in other scopes.
 pub fn Totals.stop(edit self, scope: Scope, take note: Text) fails Problem {
+  claim never panics
   claim succeeds == (old @ladder).accepts_scope(scope)
   claim if succeeds { @ladder.is_with_stop(old @ladder, scope, old note) }
   claim identical(@observations, old @observations)
@@ -152,6 +160,7 @@ pub fn Totals.stop(edit self, scope: Scope, take note: Text) fails Problem {
 
 // Returns the stop's note, or none if there was no stop.
 pub fn Totals.lift_stop(edit self, scope: Scope) -> ignorable Text? fails Problem {
+  claim never panics
   claim succeeds == (old @ladder).accepts_scope(scope)
   claim if succeeds { @ladder.is_with_stop(old @ladder, scope, none) }
   claim if succeeds { (old @ladder).holds_at((old @ladder).stops, scope, result) }
@@ -162,6 +171,7 @@ pub fn Totals.lift_stop(edit self, scope: Scope) -> ignorable Text? fails Proble
 
 // At each level, only the observations that are fresh count, toward the sources and the total.
 pub fn Totals.lookup(self, key: [Text], now: Moment) -> Answer<Total> fails Problem {
+  claim never panics
   claim fails == (key.size != @ladder.hierarchies.size)
   claim if succeeds {
     is_first_that_decides(
@@ -203,8 +213,10 @@ pub fn Totals.lookup(self, key: [Text], now: Moment) -> Answer<Total> fails Prob
 }
 
 fn Totals.judge(self, level: Level, scope: Scope, now: Moment) -> Verdict<Total> {
+  claim never panics
   claim @bears_out(level, scope, now, result)
 
+  prove @measure(scope, :all) <= @observations.size
   timeline = @timelines.get(scope) else return :falls_short(:no_entry)
   window = Window { now, max_age: level.max_age }
   total = timeline.total(window) else {
