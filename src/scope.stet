@@ -9,6 +9,9 @@ pub data Scope { labels: List<Label> }
 // Takes pairs of a tier and a name, as in [("category", "dairy")]. A table accepts them in any
 // order, and returns them in the order of the key's parts.
 pub fn Scope.new(pairs: [(Str, Str)]) -> Scope {
+  claim result.labels.size == pairs.size
+    and every at, label in result.labels { label.tier == pairs[at].0 and label.name == pairs[at].1 }
+
   Scope { labels: pairs.map(((tier, name)) => Label { tier, name }) }
 }
 

@@ -1,0 +1,16 @@
+fn message(problem: Problem) -> Text { "{problem}" }
+
+test message {
+  :no_tiers                               => "a hierarchy needs at least one tier"
+  :repeated_tier("town")                  => "the tier town is named twice"
+  :unknown_tier("aisle")                  => "there's no tier called aisle"
+  :wrong_path_size(WrongSize { expected: 3, given: 2 }) => "the path needs 3 names, and has 2"
+  :other_parent("Leeds")                  => "Leeds already belongs to another group"
+  :no_levels                              => "a ladder needs at least one level"
+  :part_kept_twice("region")              => "region is kept along with another tier of the same part"
+  :negative_max_age                       => "a level's max_age can't be negative"
+  :wrong_key_size(WrongSize { expected: 2, given: 1 }) => "the key needs 2 parts, and has 1"
+  :unknown_name(Label { tier: "town", name: "Hull" }) => "town Hull isn't in its hierarchy"
+  :unreachable(Scope([("town", "York")])) => "no level would look for town York"
+  :repeated_id("r1")                      => "there's already an observation with the id r1"
+}
