@@ -25,6 +25,13 @@ pub fn Hierarchy.new(tiers: [Text], paths: [List<Text>] = []) -> Hierarchy fails
     every path in paths { result.has_path(0, path) }
   }
 
+  // So the first name of a path generalizes to each of the others.
+  claim if succeeds {
+    every path in paths {
+      every depth, group in path { result.is_under(path[0], depth, group) }
+    }
+  }
+
   // It has no names but those.
   claim if succeeds {
     every depth in 0..tiers.size {
@@ -64,6 +71,9 @@ pub fn Hierarchy.add_path(edit self, tier: Str, path: [Text]) fails Problem {
   claim @extends(old self)
   claim succeeds == (old self).accepts(tier, path)
   claim if succeeds { @is_with_path(old self, path) }
+  claim if succeeds and path.size == @tiers.size {
+    every depth, group in path { @is_under(path[0], depth, group) }
+  }
 
   start = @depth_of(tier) else fail :unknown_tier(tier)
   expected = @tiers.size - start
