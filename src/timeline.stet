@@ -101,13 +101,16 @@ internal fn Timeline.total(self, window: Window) -> Total? {
 
     prove count + block.readings.size <= @tally(:all)
     proof sum_fits(block.readings)
-    spec before = count
+    spec count_before = count
+    spec sum_before = sum
     if block.is_inside(window) {
       count += block.readings.size
       sum += block.sum
     } else if block.overlaps(window) {
       for done, reading in block.readings {
-        invariant before <= count <= before + done
+        invariant count_before <= count <= count_before + done
+        invariant sum
+          == sum_before + block.readings[..done].sum(each => Measure.sum(window).of(each))
         invariant -(1 << 63) * count <= sum <= (1 << 63) * count
 
         if window.has(reading.at) {
@@ -116,6 +119,10 @@ internal fn Timeline.total(self, window: Window) -> Total? {
         }
       }
     }
+
+    // Without these steps, the proof only passes on some searches.
+    prove count == count_before + block.tally(:count(window))
+    prove sum == sum_before + block.tally(:sum(window))
   }
 
   if count == 0 { none } else { Total { count, sum } }
