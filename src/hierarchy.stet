@@ -48,7 +48,6 @@ pub fn Hierarchy.new(tiers: [Text], paths: [List<Text>] = []) -> Hierarchy fails
 
   var hierarchy = Hierarchy { tiers, ancestors: List.filled(tiers.size, Map()) }
   for at, path in paths {
-    invariant hierarchy.tiers == tiers
     invariant every i in 0..at { hierarchy.has_path(0, paths[i]) }
     invariant every depth in 0..tiers.size {
       every name: Text {
@@ -104,7 +103,6 @@ pub fn Hierarchy.add_path(edit self, tier: Str, path: [Text]) fails Problem {
     @ancestors[start + at][name] = path[at + 1..]
   }
 
-  prove every at, name in path { names_above(@ancestors, start + at, name) == path[at + 1..] }
   prove every depth in 0..@tiers.size {
     every name: Text {
       if names_above(old @ancestors, depth, name) is some(above) {
@@ -115,11 +113,6 @@ pub fn Hierarchy.add_path(edit self, tier: Str, path: [Text]) fails Problem {
 
   prove every depth in 0..@tiers.size {
     every name: Text { is_linked(@ancestors, depth, name) }
-  } by {
-    prove is_linked(old @ancestors, depth, name)
-    prove is_linked(@ancestors, depth, name) by {
-      cases names_above(old @ancestors, depth, name) is none
-    }
   }
 }
 
@@ -143,7 +136,6 @@ internal fn Hierarchy.generalize(self, name: Str, depth: Size) -> Text? {
     return if @knows(0, name) { Text(name) } else { none }
   }
 
-  prove is_linked(@ancestors, 0, name)
   above = try @ancestors[0].get(name)
   above[depth - 1]
 }

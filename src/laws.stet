@@ -27,7 +27,6 @@ pub fn remove_restores(
   var with_it = copy table, without_it = copy table
   with_it.add(id, observation)
   for report in between {
-    invariant identical(with_it.ladder, table.ladder) and identical(without_it.ladder, table.ladder)
     invariant not without_it.observations.has(id) and every other: Text {
       other == id or with_it.observations.get(other) == without_it.observations.get(other)
     }
@@ -70,7 +69,6 @@ pub fn stop_totals(
 
   table.stop(scope, note)
   for change in later {
-    invariant table.ladder.hierarchies.size == old table.ladder.hierarchies.size
     invariant table.ladder.holds_at(table.ladder.stops, scope, some(note))
 
     apply(edit table, change)

@@ -118,6 +118,4 @@ internal proof fn has_one_answer<V: Owned>(
   prove every level in 0..both { first.misses[level] == second.misses[level] } by {
     widens_one_way(ladder, key, level)
   }
-
-  prove identical(first.outcome, second.outcome)
 }

@@ -94,8 +94,11 @@ internal fn Timeline.total(self, window: Window) -> Total? {
 
   var count = 0, sum: i128 = 0
   for at, block in @blocks {
+    // The count and the sum are those of the blocks so far.
     invariant count == @blocks[..at].sum(each => each.tally(:count(window)))
     invariant sum == @blocks[..at].sum(each => each.tally(:sum(window)))
+
+    // Neither can overflow.
     invariant 0 <= count <= @blocks[..at].sum(each => each.tally(:all))
     invariant -(1 << 63) * count <= sum <= (1 << 63) * count
 
@@ -332,6 +335,4 @@ proof fn sum_fits(readings: [Reading]) {
   claim -(1 << 63) * readings.size
     <= readings.sum(reading => reading.value)
     <= (1 << 63) * readings.size
-
-  sum_bounds(readings, reading => reading.value, -(1 << 63), 1 << 63)
 }

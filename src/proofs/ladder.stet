@@ -10,27 +10,13 @@ pub proof fn widens_as_declared(ladder: Ladder, key: [Text], level: Size, scope:
       and ladder.is_beneath(key, scope)
       and ladder.is_in_key_order(scope))
 
-  positions = ladder.kept[level]
-  a_tier_has_one_position(ladder.hierarchies)
-  if ladder.widens_to(key, level, scope) {
-    prove ladder.has_tiers(scope, positions)
-    tiers_as_declared(ladder, level, scope)
-  } else if ladder.levels[level].keeps_just(scope) and ladder.is_in_key_order(scope) {
-    tiers_as_declared(ladder, level, scope)
-    prove ladder.has_tiers(scope, positions)
-    prove not ladder.is_beneath(key, scope)
-  }
+  tiers_as_declared(ladder, level, scope)
 }
 
 // A stop or an entry can be put at any scope that a lookup reaches.
 pub proof fn a_reached_scope_is_accepted(ladder: Ladder, key: [Text], level: Size, scope: Scope) {
   require ladder.widens_to(key, level, scope)
   claim ladder.accepts_scope(scope)
-
-  widens_as_declared(ladder, key, level, scope)
-  prove every i, position in ladder.kept[level] {
-    ladder.hierarchies[position.part].has_name(position.depth, scope.labels[i].name)
-  }
 }
 
 internal proof fn met_in_any_form(ladder: Ladder, given: Scope, key: [Text]) {
@@ -44,7 +30,6 @@ internal proof fn met_in_any_form(ladder: Ladder, given: Scope, key: [Text]) {
     }
   } by {
     widens_as_declared(ladder, key, level, scope)
-    widens_one_way(ladder, key, level)
   }
 }
 
@@ -64,8 +49,6 @@ proof fn met_in_its_form(ladder: Ladder, given: Scope, scope: Scope) {
     }
   } by {
     widens_as_declared(ladder, key, level, scope)
-    prove ladder.levels[level].keeps_just(scope) == ladder.levels[level].keeps_just(given)
-    prove ladder.is_beneath(key, scope) == ladder.is_beneath(key, given)
   }
 }
 
@@ -78,9 +61,6 @@ proof fn has_one_form(ladder: Ladder, given: Scope, scope: Scope) {
     if ladder.levels.find_where(level => level.keeps_just(given)) is some(level) {
       tiers_as_declared(ladder, level, scope)
       tiers_as_declared(ladder, level, other)
-      prove ladder.has_tiers(scope, ladder.kept[level])
-      prove ladder.has_tiers(other, ladder.kept[level])
-      prove every i, label in scope.labels { other.labels[i] == label }
     }
   }
 }
@@ -90,16 +70,8 @@ proof fn a_level_can_keep(ladder: Ladder, scope: Scope) {
   claim every at, level in ladder.levels {
     if level.keeps_just(scope) { can_keep(ladder.hierarchies, tiers) }
   } by {
-    a_tier_has_one_position(ladder.hierarchies)
     prove are_positions_of(ladder.hierarchies, ladder.kept[at], tiers)
-    keepable(ladder.hierarchies, ladder.kept[at], tiers)
   }
-}
-
-proof fn keepable(hierarchies: [Hierarchy], positions: [Position], tiers: [Text]) {
-  require names_each_tier_once(hierarchies), are_positions_of(hierarchies, positions, tiers)
-  require tiers.all_distinct(tier => tier)
-  claim can_keep(hierarchies, tiers)
 }
 
 proof fn kept_by_a_level(ladder: Ladder, scope: Scope, positions: [Position]) {
@@ -128,11 +100,8 @@ proof fn tiers_as_declared(ladder: Ladder, level: Size, scope: Scope) {
   claim ladder.has_tiers(scope, ladder.kept[level])
     == (ladder.levels[level].keeps_just(scope) and ladder.is_in_key_order(scope))
 
-  a_tier_has_one_position(ladder.hierarchies)
   if ladder.levels[level].keeps_just(scope) and ladder.is_in_key_order(scope) {
     found = scope.labels.map(label => where_is(ladder.hierarchies, label.tier))
-    prove every i, position in found { is_at(ladder.hierarchies, position, scope.labels[i].tier) }
-    prove are_positions_of(ladder.hierarchies, found, ladder.levels[level].keeps)
     positions_agree(ladder.hierarchies, found, ladder.kept[level], ladder.levels[level].keeps)
   }
 }
@@ -154,9 +123,6 @@ proof fn positions_agree(hierarchies: [Hierarchy], a: [Position], b: [Position],
   claim a == b
 
   a_tier_has_one_position(hierarchies)
-  prove every position in a { b.has(position) }
-  prove every position in b { a.has(position) }
-  same_members_sorted(a, b, (x, y) => x.part < y.part)
 }
 
 proof fn a_tier_has_one_position(hierarchies: [Hierarchy]) {
@@ -182,9 +148,5 @@ proof fn all_tiers_differ(hierarchies: [Hierarchy]) {
   if hierarchies.last() is some(last) {
     rest = hierarchies[..hierarchies.size - 1]
     all_tiers_differ(rest)
-    before = rest.flat_map(hierarchy => hierarchy.tiers)
-    prove tiers == before + last.tiers
-    prove tiers.all_distinct(tier => tier)
-      == (before.all_distinct(tier => tier) and every tier in before { not last.tiers.has(tier) })
   }
 }
