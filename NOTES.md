@@ -14,10 +14,12 @@ SPEC.md leaves these open. Each has the answer that the package gives today.
 4. An observation counts once at each level, and only for the groups that its key is in.
 5. If I remove an observation, I get the answers that I'd have had without it.
 6. A call that's refused changes nothing.
+7. A stop or an entry that was accepted is met by the keys beneath it, and by no others.
 
 ## Other rules
 - Something that's exactly `max_age` old is still fresh.
 - A level with no `min_sources` still needs a fixed entry or one fresh observation.
+- If a level needs several names that are unknown, its miss gives the first in the key.
 - A stop never expires. An entry or observations beneath it are kept, and those observations still count in other scopes.
 - An entry or a stop is refused if no level keeps just its tiers, or if it has a name that its hierarchy lacks. A misspelled stop would otherwise never take effect.
 - A name can't be moved to another group or taken out of a hierarchy. That takes a new table.

@@ -82,18 +82,38 @@ The package reads no clock and saves nothing. To save or rebuild a table, read i
 With a million observations and four levels, bench/main.stet took about 10 µs for an add or a removal, 5 to 100 µs for a lookup, and 1.2 GB in all.
 
 ## What's proved
-These hold for every call that returns.
+**Lookups**
 - A lookup ends at the first level that qualifies or has a stop, and a stop wins over any evidence at its level. Each earlier level has one miss, and its reason is true. A lookup only fails if the key has the wrong number of parts.
 - A value is never too old, dated after the lookup, or from fewer different sources than its level asks for.
-- A total counts each fresh observation in its scope once, and nothing else. An observation that was accepted has a scope at every level, and adding a name never changes those.
-- Adding or removing an observation leaves the others alone, and every answer depends only on the observations that are there now, the ladder and the time. So a removal restores the earlier answers.
-- A refused call leaves a table as it was.
+- A key's scope at a level has just the tiers that the level declared, each with the key's group in the path that you gave.
 
-The proofs for `Entries` are checked for values of Int, and that of `remove_where` for the tests that this project's programs pass to it.
+**Observations**
+- A total counts each fresh observation in its scope once, and nothing else. An observation that was accepted has a scope at every level, and adding a name never changes those.
+- Two tables with the same ladder and the same observations give the same answers, misses included, however they came by them.
+- Removing an observation gives the answers that there would have been without it, whatever other observations came and went in between.
+- A mean is less than 1 from the exact one, and by default it's a nearest whole number.
+
+**Stops and entries**
+- One is accepted exactly when some level keeps just its tiers and its names are known. That includes every scope that a lookup can reach.
+- It's then met by every key beneath it, at each such level that the search gets to, in whatever order you gave its labels. No other key meets it.
+
+**Changes**
+- A hierarchy or a ladder holds what you declared and nothing more. It's refused exactly when it breaks a rule, and so is a path or an observation.
+- Each call that changes a table changes just the observations, entry, stop or path that it names. `get`, `put`, `remove` and `lift_stop` return what was there.
+- A refused call leaves a table as it was.
+- No call that makes, changes or searches a hierarchy, a ladder or a table panics, unless memory runs out. In particular, a removal always finds its observation in each total.
+
+src/laws.stet has the rules that span several calls, and src/proofs/ has the lemmas.
+
+### Where the proofs stop
+- The claims on `Entries` are proved for values of Int. That a stop or an entry is met is proved for values of Text.
+- Those on `remove_where` are proved for the tests that this project passes to it. A test of yours can panic.
+- The law about removal has only adds and removals by id in between. After other changes, you have the rule about two tables.
+- A `Total` that you build yourself is checked at run time. It panics if its count is under 1, and its `mean` does if that wouldn't fit in an Int.
 
 ## What's only tested
-- That hierarchies, levels, entries and stops are stored as you declared them, and that bad ones are refused. The proofs start from what was stored.
-- That no call panics. Indexes are checked at run time, and so is that a removed observation is found in each of its totals.
-- Means, the wording of messages, and which name an `:unknown_name` gives.
+- Which `Problem` a refused call fails with, and the wording of messages.
+- That the mean of a total that was found doesn't panic, which way a mean rounds a tie or when it's told how, and `float_mean`.
+- That a scope of 300,000 observations works (test/large.stet). Speed and memory are only measured, by hand.
 
-Both tables are compared with a slow model, on generated ladders and changes.
+Both tables are compared with a slow model (tests/model.tests), on generated ladders of up to three hierarchies with up to four tiers each, as observations, entries, stops and names change.
