@@ -13,3 +13,8 @@ test "the mean of any values is between the least and the greatest" (
   mean = Total { count: values.size, sum: values.sum(value => i128(value)) }.mean(rounding)
   expect values.any(value => value <= mean) and values.any(value => value >= mean)
 }
+
+test "the float mean of five equal values is that value" {
+  value = (1 << 53) - 1
+  expect Total { count: 5, sum: i128(value) * 5 }.float_mean() == F64(value)
+}
