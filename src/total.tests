@@ -18,3 +18,26 @@ test "the float mean of five equal values is that value" {
   value = (1 << 53) - 1
   expect Total { count: 5, sum: i128(value) * 5 }.float_mean() == F64(value)
 }
+
+test "a float mean is between the whole numbers beside the exact one" (
+  whole: Int,
+  others: u32,
+  pick: u32,
+) {
+  count = Int(others) + 1
+  for rest in [0, if whole == Int.max_value() { 0 } else { Int(pick) % count }] {
+    mean = Total { count, sum: i128(whole) * count + rest }.float_mean()
+    expect F64(whole) <= mean <= F64(whole + rest.sign())
+  }
+}
+
+test "a float mean keeps its fraction, however large the sum is" (whole: i32, doublings: u8) {
+  count = 4 << (doublings % 60)
+  total = Total { count, sum: i128(whole) * count + count / 4 }
+  expect total.float_mean() == F64(whole) + 0.25
+}
+
+test "the float mean of a small sum is the nearest float" (sum: i32, others: u32) {
+  count = Int(others) + 1
+  expect Total { count, sum }.float_mean() == F64(sum) / F64(count)
+}
