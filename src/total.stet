@@ -14,4 +14,10 @@ pub fn Total.mean(self, rounding: Round = :half_even) -> Int {
   Int(@sum.div_round(@count, rounding) else panic("a total's count isn't 0"))
 }
 
-pub fn Total.float_mean(self) -> F64 { F64(@sum) / F64(@count) }
+pub fn Total.float_mean(self) -> F64 {
+  // A float holds a sum of this size exactly, so only the division rounds.
+  if -(1 << 53) <= @sum <= 1 << 53 { return F64(@sum) / F64(@count) }
+
+  // Rounding a larger one first could put the mean outside all of the values.
+  F64(@sum / @count) + F64(@sum % @count) / F64(@count)
+}
