@@ -41,3 +41,7 @@ test "the float mean of a small sum is the nearest float" (sum: i32, others: u32
   count = Int(others) + 1
   expect Total { count, sum }.float_mean() == F64(sum) / F64(count)
 }
+
+test "every total has a mean" (total: Total, rounding: Round) {
+  expect total.mean(rounding) succeeds
+}
