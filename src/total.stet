@@ -6,6 +6,8 @@ pub data Total { count: Int, sum: i128 } where count >= 1
 
 // The mean of some Ints always fits in one.
 pub fn Total.mean(self, rounding: Round = :half_even) -> Int {
+  claim never panics
+
   // It's one of the two whole numbers beside the exact mean, and by default the nearer.
   spec excess = result * @count - @sum
   claim -@count < excess < @count
