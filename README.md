@@ -91,7 +91,7 @@ With a million observations and four levels, bench/main.stet took about 10 µs f
 - A total counts each fresh observation in its scope once, and nothing else. An observation that was accepted has a scope at every level, and adding a name never changes those.
 - Two tables with the same ladder and the same observations give the same answers, misses included, however they came by them.
 - Removing an observation gives the answers that there would have been without it, whatever other observations came and went in between.
-- A mean is less than 1 from the exact one, and by default it's a nearest whole number.
+- `mean` never panics. It's less than 1 from the exact mean, and by default it's a nearest whole number.
 
 **Stops and entries**
 - One is accepted exactly when some level keeps just its tiers and its names are known. That includes every scope that a lookup can reach.
@@ -109,11 +109,12 @@ src/laws.stet has the rules that span several calls, and src/proofs/ has the lem
 - The claims on `Entries` are proved for values of Int. That a stop or an entry is met is proved for values of Text.
 - Those on `remove_where` are proved for the tests that this project passes to it. A test of yours can panic.
 - The law about removal has only adds and removals by id in between. After other changes, you have the rule about two tables.
-- A `Total` that you build yourself is checked at run time. It panics if its count is under 1, and its `mean` does if that wouldn't fit in an Int.
+- A `Total` that you build yourself is checked at run time. Building it panics if its count is under 1, or if that many Ints couldn't have its sum.
 
 ## What's only tested
 - Which `Problem` a refused call fails with, and the wording of messages.
-- That the mean of a total that was found doesn't panic, which way a mean rounds a tie or when it's told how, and `float_mean`.
+- Which way a mean rounds a tie or when it's told how.
+- That `float_mean` lies between the least value and the greatest.
 - That a scope of 300,000 observations works (test/large.stet). Speed and memory are only measured, by hand.
 
 Both tables are compared with a slow model (tests/model.tests), on generated ladders of up to three hierarchies with up to four tiers each, as observations, entries, stops and names change.

@@ -98,9 +98,9 @@ internal fn Timeline.total(self, window: Window) -> Total? {
     invariant count == @blocks[..at].sum(each => each.tally(:count(window)))
     invariant sum == @blocks[..at].sum(each => each.tally(:sum(window)))
 
-    // Neither can overflow.
+    // Neither can overflow, and together they make a valid Total.
     invariant 0 <= count <= @blocks[..at].sum(each => each.tally(:all))
-    invariant -(1 << 63) * count <= sum <= (1 << 63) * count
+    invariant -(1 << 63) * count <= sum <= ((1 << 63) - 1) * count
 
     prove count + block.readings.size <= @tally(:all)
     proof sum_fits(block.readings)
@@ -114,7 +114,7 @@ internal fn Timeline.total(self, window: Window) -> Total? {
         invariant count_before <= count <= count_before + done
         invariant sum
           == sum_before + block.readings[..done].sum(each => Measure.sum(window).of(each))
-        invariant -(1 << 63) * count <= sum <= (1 << 63) * count
+        invariant -(1 << 63) * count <= sum <= ((1 << 63) - 1) * count
 
         if window.has(reading.at) {
           count += 1
@@ -334,5 +334,5 @@ spec fn in_order(readings: [Reading]) -> Bool {
 proof fn sum_fits(readings: [Reading]) {
   claim -(1 << 63) * readings.size
     <= readings.sum(reading => reading.value)
-    <= (1 << 63) * readings.size
+    <= ((1 << 63) - 1) * readings.size
 }

@@ -2,9 +2,10 @@
 
 // Values are whole numbers so that a removal undoes an addition exactly, as it wouldn't with
 // floats. An i128 has room for the sum of as many Ints as fit in memory.
-pub data Total { count: Int, sum: i128 } where count >= 1
+pub data Total { count: Int, sum: i128 }
+  where count >= 1 and i128(count) * Int.min_value() <= sum <= i128(count) * Int.max_value()
 
-// The mean of some Ints always fits in one.
+// The sum is one that `count` Ints could have, so their mean fits in an Int.
 pub fn Total.mean(self, rounding: Round = :half_even) -> Int {
   claim never panics
 
