@@ -91,7 +91,7 @@ With a million observations and four levels, bench/main.stet took about 10 µs f
 - A total counts each fresh observation in its scope once, and nothing else. An observation that was accepted has a scope at every level, and adding a name never changes those.
 - Two tables with the same ladder and the same observations give the same answers, misses included, however they came by them.
 - Removing an observation gives the answers that there would have been without it, whatever other observations came and went in between.
-- `mean` never panics. It's less than 1 from the exact mean, and by default it's a nearest whole number.
+- `mean` never panics, and is the exact mean rounded in the way that you name, ties included.
 
 **Stops and entries**
 - One is accepted exactly when some level keeps just its tiers and its names are known. That includes every scope that a lookup can reach.
@@ -113,7 +113,7 @@ src/laws.stet has the rules that span several calls, and src/proofs/ has the lem
 
 ## What's only tested
 - Which `Problem` a refused call fails with, and the wording of messages.
-- Which way a mean rounds a tie or when it's told how.
+- That `mean` rounds half to even if you name no way.
 - That `float_mean` lies between the least value and the greatest.
 - That a scope of 300,000 observations works (test/large.stet). Speed and memory are only measured, by hand.
 

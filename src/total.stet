@@ -9,10 +9,20 @@ pub data Total { count: Int, sum: i128 }
 pub fn Total.mean(self, rounding: Round = :half_even) -> Int {
   claim never panics
 
-  // It's one of the two whole numbers beside the exact mean, and by default the nearer.
+  // It's one of the two whole numbers beside the exact mean, and the one that was asked for.
   spec excess = result * @count - @sum
+  spec outward = if @sum < 0 { -excess } else { excess }
   claim -@count < excess < @count
-  claim if rounding == :half_even { -@count <= 2 * excess <= @count }
+  claim match rounding {
+    :floor => excess <= 0
+    :ceiling => excess >= 0
+    :down => outward <= 0
+    :up => outward >= 0
+    :half_down => -@count <= 2 * outward < @count
+    :half_up => -@count < 2 * outward <= @count
+    :half_even =>
+      -@count < 2 * excess < @count or (-@count <= 2 * excess <= @count and result % 2 == 0)
+  }
 
   Int(@sum.div_round(@count, rounding) else panic("a total's count isn't 0"))
 }
