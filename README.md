@@ -89,7 +89,7 @@ With a million observations and four levels, bench/main.stet took about 10 µs f
 
 **Observations**
 - A total counts each fresh observation in its scope once, and nothing else. An observation that was accepted has a scope at every level, and adding a name never changes those.
-- Two tables with the same ladder and the same observations give the same answers, misses included, however they came by them.
+- Two tables with the same levels, hierarchies, stops and observations give the same answers, misses included, however they came by them.
 - Removing an observation gives the answers that there would have been without it, whatever other observations came and went in between.
 - `mean` never panics, and is the exact mean rounded in the way that you name, ties included.
 

@@ -3,7 +3,7 @@
 part proofs/totals
 
 import ./answer { Answer }
-import ./ladder { Ladder, Level }
+import ./ladder { Ladder, Level, equal_ladders_agree }
 import ./problem { Problem }
 import ./scope { Scope }
 import ./search { Verdict, climb, has_one_answer, is_first_that_decides }

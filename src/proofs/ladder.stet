@@ -41,6 +41,28 @@ internal proof fn widens_one_way(ladder: Ladder, key: [Text], level: Int) {
   }
 }
 
+// It doesn't matter in what order a ladder was given its paths and its stops.
+internal proof fn equal_ladders_agree(a: Ladder, b: Ladder) {
+  require a == b
+  claim a.levels == b.levels and a.hierarchies.size == b.hierarchies.size
+  claim every scope: Scope { a.stops.get(scope) == b.stops.get(scope) }
+  claim every key: List<Text> {
+    every level: Int {
+      every scope: Scope {
+        a.widens_to(key, level, scope) == b.widens_to(key, level, scope)
+      }
+    }
+  }
+
+  claim every key: List<Text> {
+    every level: Int {
+      every label: Label {
+        a.first_lacks(key, level, label) == b.first_lacks(key, level, label)
+      }
+    }
+  }
+}
+
 proof fn met_in_its_form(ladder: Ladder, given: Scope, scope: Scope) {
   require ladder.is_form_of(scope, given), given.labels.all_distinct(label => label.tier)
   claim every key: List<Text> {

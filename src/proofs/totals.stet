@@ -2,10 +2,10 @@
 
 part of totals
 
-// An answer depends only on the ladder and on which observations there are. It doesn't matter in
-// what order they came, or what else has come and gone.
+// An answer depends only on which levels, paths, stops and observations there are. It doesn't
+// matter in what order the last three came, or what else has come and gone.
 pub proof fn history_is_ignored(a: Totals, b: Totals, key: [Text], now: Moment) {
-  require identical(a.ladder, b.ladder), a.observations == b.observations
+  require a.ladder == b.ladder, a.observations == b.observations
   claim if a.lookup(key, now) returns first and b.lookup(key, now) returns second {
     first == second
   }
@@ -32,7 +32,7 @@ proof fn same_answer(
   first: Answer<Total>,
   second: Answer<Total>,
 ) {
-  require identical(a.ladder, b.ladder), a.observations == b.observations
+  require a.ladder == b.ladder, a.observations == b.observations
   require a.is_right(first, key, now), b.is_right(second, key, now)
   claim first == second
 
@@ -48,6 +48,7 @@ proof fn same_answer(
     same_verdict(a, b, level, scope, now, x, y)
   }
 
+  equal_ladders_agree(a.ladder, b.ladder)
   has_one_answer(
     first,
     second,
@@ -67,7 +68,7 @@ proof fn same_verdict(
   x: Verdict<Total>,
   y: Verdict<Total>,
 ) {
-  require identical(a.ladder, b.ladder), a.observations == b.observations
+  require a.ladder == b.ladder, a.observations == b.observations
   require a.bears_out(level, scope, now, x), b.bears_out(level, scope, now, y)
   claim x == y
 
@@ -88,9 +89,15 @@ proof fn same_verdict(
 }
 
 proof fn same_measures(a: Totals, b: Totals, scope: Scope) {
-  require identical(a.ladder, b.ladder), a.observations == b.observations
+  require a.ladder == b.ladder, a.observations == b.observations
   claim every measure: Measure { a.measure(scope, measure) == b.measure(scope, measure) } by {
+    equal_ladders_agree(a.ladder, b.ladder)
+    prove every key: List<Text> { a.ladder.covers(scope, key) == b.ladder.covers(scope, key) }
+    prove observed(b.observations, a.ladder, scope, measure)
+      == observed(b.observations, b.ladder, scope, measure)
     permutation_of_equal_maps(a.observations, b.observations)
+    prove observed(a.observations, a.ladder, scope, measure)
+      == observed(b.observations, a.ladder, scope, measure)
   }
 }
 
