@@ -90,7 +90,7 @@ With a million observations and four levels, bench/main.stet took about 10 µs f
 **Observations**
 - A total counts each fresh observation in its scope once, and nothing else. An observation that was accepted has a scope at every level, and adding a name never changes those.
 - Two tables with the same levels, hierarchies, stops and observations give the same answers, misses included, however they came by them.
-- Removing an observation gives the answers that there would have been without it, whatever other observations came and went in between.
+- Removing an observation gives the answers that there would have been without it, whatever observations, names and stops were changed in between.
 - `mean` never panics, and is the exact mean rounded in the way that you name, ties included.
 
 **Stops and entries**
@@ -107,8 +107,7 @@ src/laws.stet has the rules that span several calls, and src/proofs/ has the lem
 
 ### Where the proofs stop
 - The claims on `Entries` are proved for values of Int. That a stop or an entry is met is proved for values of Text.
-- Those on `remove_where` are proved for the tests that this project passes to it. A test of yours can panic.
-- The law about removal has only adds and removals by id in between. After other changes, you have the rule about two tables.
+- Those on `remove_where` are proved for a test that picks any set of observations. A test of yours can still panic by itself.
 - A `Total` that you build yourself is checked at run time. Building it panics if its count is under 1, or if that many Ints couldn't have its sum.
 
 ## What's only tested

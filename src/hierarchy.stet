@@ -233,3 +233,25 @@ internal spec fn Hierarchy.is_with_path(self, before: Hierarchy, path: [Text]) -
     }
   }
 }
+
+// Adding a path to equal hierarchies leaves them equal.
+internal proof fn has_one_result(
+  a_before: Hierarchy,
+  b_before: Hierarchy,
+  a: Hierarchy,
+  b: Hierarchy,
+  path: [Text],
+) {
+  require a_before == b_before, a.is_with_path(a_before, path), b.is_with_path(b_before, path)
+  claim a == b
+
+  prove every depth in 0..a.tiers.size {
+    every name: Text { a.above(depth, name) == b.above(depth, name) }
+  }
+
+  prove every depth in 0..a.tiers.size { a.ancestors[depth] == b.ancestors[depth] } by {
+    prove every name: Text { a.ancestors[depth].get(name) == b.ancestors[depth].get(name) } by {
+      prove a.above(depth, name) == b.above(depth, name)
+    }
+  }
+}

@@ -2,7 +2,7 @@
 
 part proofs/ladder
 
-import ./hierarchy { Hierarchy, first_repeat }
+import ./hierarchy { Hierarchy, first_repeat, has_one_result }
 import ./problem { Problem, WrongSize }
 import ./scope { Label, Scope }
 

@@ -3,18 +3,18 @@
 
 import ./answer { Answer }
 import ./entries { Entries, Entry }
-import ./ladder { Ladder, met_in_any_form }
+import ./ladder { Ladder, equal_ladders_accept, met_in_any_form, same_path_added, same_stop_set }
 import ./scope { Scope }
 import ./total { Total }
 import ./totals { Observation, Totals, history_is_ignored }
 
-// Removing an observation gives the answers that there would have been without it, whatever other
-// observations came and went in between.
+// Removing an observation gives the answers that there would have been without it, whatever else
+// was changed in between.
 pub fn remove_restores(
   table: Totals,
   id: Text,
   observation: Observation,
-  between: [Report],
+  between: [Change],
   key: [Text],
   now: Moment,
 ) -> Bool {
@@ -26,14 +26,10 @@ pub fn remove_restores(
 
   var with_it = copy table, without_it = copy table
   with_it.add(id, observation)
-  for report in between {
-    invariant not without_it.observations.has(id) and every other: Text {
-      other == id or with_it.observations.get(other) == without_it.observations.get(other)
-    }
+  for change in between {
+    invariant only_adds(with_it, without_it, id)
 
-    if report.id == id { continue }
-    file(edit with_it, report)
-    file(edit without_it, report)
+    apply_to_both(edit with_it, edit without_it, id, change)
   }
 
   with_it.remove(id)
@@ -43,18 +39,7 @@ pub fn remove_restores(
   restored == expected
 }
 
-// With no observation, this withdraws the one that has the id.
-pub data Report { id: Text, observation: Observation? }
-
-fn file(edit table: Totals, report: Report) {
-  if report.observation is some(observation) {
-    table.add(report.id, observation) catch _ {}
-  } else {
-    table.remove(report.id)
-  }
-}
-
-// A stop that was accepted is met by every key beneath it, whatever is observed or named later.
+// A stop that was accepted is met by every key beneath it, until it's replaced or lifted.
 pub fn stop_totals(
   edit table: Totals,
   scope: Scope,
@@ -71,6 +56,7 @@ pub fn stop_totals(
   for change in later {
     invariant table.ladder.holds_at(table.ladder.stops, scope, some(note))
 
+    if change is :stop(other, _) | :lift_stop(other) and has_same_labels(other, scope) { continue }
     apply(edit table, change)
   }
 
@@ -129,19 +115,50 @@ pub fn put_entry(
   answer
 }
 
+// Every call that changes a table of observations.
 pub type Change =
   | add(Text, Observation)
   | remove(Text)
-  | remove_source(Text)
+  | remove_where(matching: List<Observation>)  // Any test amounts to a list of what passes it.
   | add_path(Text, List<Text>)
+  | stop(Scope, Text)
+  | lift_stop(Scope)
 
-fn apply(edit table: Totals, change: Change) {
+inline fn apply(edit table: Totals, change: Change) {
   match change {
     :add(id, observation) => table.add(id, observation) catch _ {}
     :remove(id) => table.remove(id)
-    :remove_source(source) => table.remove_where(each => each.source == source)
+    :remove_where(matching) => table.remove_where(each => matching.has(each))
     :add_path(tier, path) => table.add_path(tier, path) catch _ {}
+    :stop(scope, note) => table.stop(scope, note) catch _ {}
+    :lift_stop(scope) => _ = table.lift_stop(scope) catch _ {}
   }
+}
+
+// An add under the id itself is skipped, since only the second table would accept it.
+fn apply_to_both(edit a: Totals, edit b: Totals, id: Str, change: Change) {
+  proved require only_adds(a, b, id)
+  claim only_adds(a, b, id)
+
+  if change is :add(other, _) and other == id { return }
+
+  spec a_before = a.ladder
+  spec b_before = b.ladder
+  apply(edit a, change)
+  apply(edit b, change)
+  prove only_adds(a, b, id) by {
+    equal_ladders_accept(a_before, b_before)
+    match change {
+      :add(_, _) | :remove(_) | :remove_where(_) => {}
+      :add_path(tier, path) => same_path_added(a_before, b_before, a.ladder, b.ladder, tier, path)
+      :stop(scope, note) => same_stop_set(a_before, b_before, a.ladder, b.ladder, scope, note)
+      :lift_stop(scope) => same_stop_set(a_before, b_before, a.ladder, b.ladder, scope, none)
+    }
+  }
+}
+
+fn has_same_labels(a: Scope, b: Scope) -> Bool {
+  a.labels.all(label => b.labels.has(label)) and b.labels.all(label => a.labels.has(label))
 }
 
 // Whether a search ended with this note at the first level where its key is in the scope, if it
@@ -158,5 +175,12 @@ spec fn is_stopped_by<V: Owned>(
       answer.misses.size < level
         or (answer.misses.size == level and answer.outcome is :stopped(stop) and stop.note == note)
     }
+  }
+}
+
+// Whether two tables are the same, but for an observation with this id that the first may have.
+spec fn only_adds(a: Totals, b: Totals, id: Str) -> Bool {
+  a.ladder == b.ladder and not b.observations.has(id) and every other: Text {
+    other == id or a.observations.get(other) == b.observations.get(other)
   }
 }

@@ -63,6 +63,75 @@ internal proof fn equal_ladders_agree(a: Ladder, b: Ladder) {
   }
 }
 
+internal proof fn equal_ladders_accept(a: Ladder, b: Ladder) {
+  require a == b
+  claim every key: List<Text> { a.places(key) == b.places(key) }
+  claim every scope: Scope { a.accepts_scope(scope) == b.accepts_scope(scope) }
+  claim every tier: Text {
+    every path: List<Text> { a.accepts_path(tier, path) == b.accepts_path(tier, path) }
+  }
+
+  equal_ladders_agree(a, b)
+}
+
+internal proof fn same_path_added(
+  a_before: Ladder,
+  b_before: Ladder,
+  a: Ladder,
+  b: Ladder,
+  tier: Str,
+  path: [Text],
+) {
+  require a_before == b_before
+  claim if a.is_with_path(a_before, tier, path) and b.is_with_path(b_before, tier, path) { a == b }
+
+  if a.is_with_path(a_before, tier, path) and b.is_with_path(b_before, tier, path) {
+    prove every part in 0..a.hierarchies.size { a.hierarchies[part] == b.hierarchies[part] } by {
+      if a_before.hierarchies[part].tiers.has(tier) {
+        has_one_result(
+          a_before.hierarchies[part],
+          b_before.hierarchies[part],
+          a.hierarchies[part],
+          b.hierarchies[part],
+          path,
+        )
+      }
+    }
+
+    prove every level in 0..a.levels.size { a.kept[level] == b.kept[level] } by {
+      positions_agree(a.hierarchies, a.kept[level], b.kept[level], a.levels[level].keeps)
+    }
+  }
+}
+
+internal proof fn same_stop_set(
+  a_before: Ladder,
+  b_before: Ladder,
+  a: Ladder,
+  b: Ladder,
+  scope: Scope,
+  note: Text?,
+) {
+  require a_before == b_before
+  claim if a_before.accepts_scope(scope)
+      and a.is_with_stop(a_before, scope, note)
+      and b.is_with_stop(b_before, scope, note) {
+    a == b
+  }
+
+  if a_before.accepts_scope(scope)
+      and a.is_with_stop(a_before, scope, note)
+      and b.is_with_stop(b_before, scope, note) {
+    prove every other: Scope {
+      a_before.is_form_of(other, scope) == b_before.is_form_of(other, scope)
+    }
+
+    prove every other: Scope { a.stops.get(other) == b.stops.get(other) } by {
+      if a_before.is_form_of(other, scope) { has_one_form(a_before, scope, other) }
+    }
+  }
+}
+
 proof fn met_in_its_form(ladder: Ladder, given: Scope, scope: Scope) {
   require ladder.is_form_of(scope, given), given.labels.all_distinct(label => label.tier)
   claim every key: List<Text> {
