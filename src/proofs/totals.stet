@@ -48,7 +48,7 @@ proof fn same_answer(
     same_verdict(a, b, level, scope, now, x, y)
   }
 
-  equal_ladders_agree(a.ladder, b.ladder)
+  is_right_on_an_equal_ladder(b, a.ladder, key, now, second)
   has_one_answer(
     first,
     second,
@@ -57,6 +57,25 @@ proof fn same_answer(
     (level, scope, verdict) => a.bears_out(level, scope, now, verdict),
     (level, scope, verdict) => b.bears_out(level, scope, now, verdict),
   )
+}
+
+// As a step of `same_answer`, this takes a long search.
+proof fn is_right_on_an_equal_ladder(
+  table: Totals,
+  ladder: Ladder,
+  key: [Text],
+  now: Moment,
+  answer: Answer<Total>,
+) {
+  require ladder == table.ladder, table.is_right(answer, key, now)
+  claim is_first_that_decides(
+    answer,
+    ladder,
+    key,
+    (level, scope, verdict) => table.bears_out(level, scope, now, verdict),
+  )
+
+  equal_ladders_agree(ladder, table.ladder)
 }
 
 proof fn same_verdict(
