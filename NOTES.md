@@ -6,6 +6,7 @@ SPEC.md leaves these open. Each has the answer that the package gives today.
 - **What about data dated after the time of the lookup?** It doesn't count until that time comes. Otherwise a mistyped year would stay fresh for good.
 - **What if a key has a name that its hierarchy lacks?** A lookup misses the levels that keep that part, says so, and tries the rest. So it can't meet a stop on the group that the name would have been in. An observation with such a name is refused, since it couldn't count at every level.
 - **Does a stop at a wide level cancel a narrower answer?** No. It only ends a search that reaches it.
+- **Should a table give its paths back?** It doesn't, so a program that saves a table has to keep them itself. The alternative is a call that lists a hierarchy's paths.
 
 ## Rules that must always hold
 1. My answer comes from the first level that qualifies, and I'm told why each earlier one didn't.

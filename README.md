@@ -77,7 +77,7 @@ fn main() {
 }
 ```
 
-The package reads no clock and saves nothing. To save or rebuild a table, read its `observations` or `entries`, and its `ladder.stops`.
+The package reads no clock and saves nothing. To save or rebuild a table, read its `observations` or `entries`, and its `ladder.stops`. **Keep your own record of the paths, including those that you give to `add_path`.** They can't be read back, and a new table refuses any observation, entry or stop whose names it lacks.
 
 With a million observations and four levels, bench/main.stet took about 10 µs for an add or a removal, 5 to 100 µs for a lookup, and 1.2 GB in all.
 

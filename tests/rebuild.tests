@@ -30,3 +30,18 @@ test "fixed entries can be copied to a new table" {
   for scope, entry in before.entries { after.put(scope, entry) }
   expect after.lookup(["Hull"], now).outcome is :found(found) and found.value == "flat"
 }
+
+test "a saved table is rebuilt with the paths that the program kept" {
+  now = Moment.epoch()
+  var before = Totals(ladder_with_hull_in("North"))
+  before.add_path("town", ["Diss", "East"])
+  observation = Observation { key: ["Diss"], value: 5, source: "ann", at: now }
+  before.add("1", observation)
+
+  var after = Totals(ladder_with_hull_in("North"))
+  expect after.add("1", observation) fails :unknown_name(_)
+
+  after.add_path("town", ["Diss", "East"])
+  for id, each in before.observations { after.add(id, each) }
+  expect after.lookup(["Ely"], now) == before.lookup(["Ely"], now)
+}
