@@ -79,7 +79,7 @@ fn main() {
 
 The package reads no clock and saves nothing. To save or rebuild a table, read its `observations` or `entries`, and its `ladder.stops`. **Keep your own record of the paths, including those that you give to `add_path`.** They can't be read back, and a new table refuses any observation, entry or stop whose names it lacks.
 
-With a million observations and four levels, bench/main.stet took about 10 µs for an add or a removal, 5 to 100 µs for a lookup, and 1.2 GB in all.
+With a million observations and four levels, bench/main.stet took about 10 µs for an add or a removal, 5 to 20 µs for a lookup with plenty of sources, and 1.2 GB in all. A level that's short of sources is slower, since it visits each of them all through its window. With a million observations in one scope, that took 0.25 ms for 2 sources and 3 ms for 49.
 
 ## What's proved
 **Lookups**

@@ -5,20 +5,20 @@ import widen { Hierarchy, Ladder, Level, Observation, Totals }
 
 const products = 10_000
 const towns = 1000
-const lookups = 20_000
+const lookups = 2000
 const year = 24h * 365
 
-fn ladder() -> Ladder {
+fn ladder(min_sources: Size) -> Ladder {
   Ladder(
     [
       Hierarchy(["product", "category"], List.filled_by(products, n => ["p{n}", "c{n % 100}"])),
       Hierarchy(["town", "region"], List.filled_by(towns, n => ["t{n}", "r{n % 10}"])),
     ],
     [
-      Level { keeps: ["product", "town"], min_sources: 3, max_age: 24h * 30 },
-      Level { keeps: ["product", "region"], min_sources: 3, max_age: 24h * 30 },
-      Level { keeps: ["category", "region"], min_sources: 3, max_age: 24h * 90 },
-      Level { keeps: [], min_sources: 3, max_age: 24h * 300 },
+      Level { keeps: ["product", "town"], min_sources, max_age: 24h * 30 },
+      Level { keeps: ["product", "region"], min_sources, max_age: 24h * 30 },
+      Level { keeps: ["category", "region"], min_sources, max_age: 24h * 90 },
+      Level { keeps: [], min_sources, max_age: 24h * 300 },
     ],
   )
 }
@@ -32,11 +32,11 @@ fn report(job: Str, times: Int, start: MonotonicTime) {
   Console.print("  {job}: {micros.to_fixed(1)} µs each")
 }
 
-fn run(count: Int, sources: Int) {
+fn run(count: Int, sources: Int, min_sources: Size) {
   Console.print(
-    "{count} observations in random order, from {sources.with_noun("source", "sources")}"
+    "{count} observations, from {sources.with_noun("source", "sources")} where {min_sources} are needed"
   )
-  var rng = random.new(1), table = Totals(ladder())
+  var rng = random.new(1), table = Totals(ladder(min_sources))
   now = Moment.epoch() + year
 
   var start = Clock.monotonic()
@@ -76,9 +76,11 @@ fn main() -> u8 {
     return 2
   }
 
-  run(n, 50_000)
+  run(n, 50_000, 3)
 
-  // One source is the worst case for a lookup, since the search for a second never ends early.
-  run(n, 1)
+  // A lookup is slowest where a scope is one source short, since the search never ends early, and
+  // it meets each of the other sources again in every block.
+  run(n, 2, 3)
+  run(n, 49, 50)
   0
 }
