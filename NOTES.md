@@ -4,7 +4,8 @@
 SPEC.md leaves these open. Each has the answer that the package gives today.
 - **When is a total fresh enough?** Only the observations within the level's age limit count, toward both its value and its sources. The other reading is that one recent observation makes the whole total fresh, but that would pass off years of old data as current.
 - **What about data dated after the time of the lookup?** It doesn't count until that time comes. Otherwise a mistyped year would stay fresh for good.
-- **What if a key has a name that its hierarchy lacks?** A lookup misses the levels that keep that part, says so, and tries the rest. So it can't meet a stop on the group that the name would have been in. An observation with such a name is refused, since it couldn't count at every level.
+- **What if a key has a name that its hierarchy lacks?** A lookup misses the levels that keep that part, says so, and tries the rest. So it can't meet a stop on the group that the name would have been in: with the North stopped, "Leeds" gets no value, but "leeds" gets a wider level's. The alternative is to refuse the lookup, which would also leave a new product with no estimate. An observation with such a name is refused if any level keeps that part, since it couldn't count there.
+- **Should a hierarchy with one tier keep to the names that it lists?** It accepts any name, even if it was given some. So with the shops Aldi and Lidl, a stop on "Aldo" is accepted, and Aldi isn't stopped. The alternative is that listing any names closes it to others.
 - **Does a stop at a wide level cancel a narrower answer?** No. It only ends a search that reaches it.
 - **Should a table give its paths back?** It doesn't, so a program that saves a table has to keep them itself. The alternative is a call that lists a hierarchy's paths.
 

@@ -35,7 +35,7 @@ level 1 (category dairy, region North): 110p
 demo/main.stet goes on to stops and removal.
 
 ## The pieces
-- A **Hierarchy** lists the tiers of one part of the key, narrowest first, and paths through them. A name has one parent, so two towns need different names. With only one tier, as in `Hierarchy(["shop"])`, any name is accepted.
+- A **Hierarchy** lists the tiers of one part of the key, narrowest first, and paths through them. A name has one parent, so two towns need different names. With only one tier, as in `Hierarchy(["shop"])`, any name is accepted, even if you list some.
 - A **Level** names the tiers that it keeps, and drops the other parts. It may ask for `min_sources` and a `max_age`. Levels are tried in order and numbered from 0. Two can keep the same tiers, to try this week and then this year.
 - A **Scope** is what a key becomes at a level, such as `Scope([("category", "dairy"), ("region", "North")])`. Entries and stops are put at scopes.
 - A **Ladder** holds the hierarchies and levels, and you make one of two tables from it.

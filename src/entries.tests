@@ -1,5 +1,6 @@
 import ./answer { Stop }
 import ./groceries { day, found, ladder_of, reasons }
+import ./hierarchy { Hierarchy }
 
 fn prices() -> Entries<Int> {
   Entries.new(ladder_of([
@@ -121,4 +122,20 @@ test "a stop that could never be reached is refused" {
   var table = stocked()
   expect table.stop(Scope([("category", "diary"), ("region", "North")]), "") fails :unknown_name(_)
   expect table.stop(Scope([("category", "dairy")]), "") fails :unreachable(_)
+}
+
+test "an unknown name passes over a stop on the group that it would be in" {
+  var table = stocked()
+  table.stop(dairy_in_north(), "recalled")
+  answer = table.lookup(["milk", "leeds"], day(10))
+  expect found(answer) == (2, 200)
+  expect answer.misses[1].reason is :unknown_name(label) and label.name == "leeds"
+}
+
+test "a hierarchy with one tier accepts a stop on a name that it didn't list" {
+  shops = Hierarchy(["shop"], [["Aldi"], ["Lidl"]])
+  var table = Entries<Int>.new(Ladder([shops], [Level { keeps: ["shop"] }]))
+  table.stop(Scope([("shop", "Aldo")]), "closed")
+  expect table.lookup(["Aldo"], day(0)).outcome is :stopped(_)
+  expect table.lookup(["Aldi"], day(0)).outcome is :exhausted
 }

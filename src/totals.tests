@@ -148,3 +148,9 @@ test "remove_where takes out just what matches, and leaves nothing behind" {
   expect table.remove_where(_ => true) == 2
   expect table == prices()
 }
+
+test "an observation can have an unknown name in a part that no level keeps" {
+  var table = Totals.new(ladder_of([Level { keeps: ["category"] }]))
+  table.add("1", seen("milk", "Hull", 90, "ann", 0))
+  expect found(table.lookup(["brie", "York"], day(0))) == (0, Total { count: 1, sum: 90 })
+}
