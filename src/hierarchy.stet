@@ -248,10 +248,4 @@ internal proof fn has_one_result(
   prove every depth in 0..a.tiers.size {
     every name: Text { a.above(depth, name) == b.above(depth, name) }
   }
-
-  prove every depth in 0..a.tiers.size { a.ancestors[depth] == b.ancestors[depth] } by {
-    prove every name: Text { a.ancestors[depth].get(name) == b.ancestors[depth].get(name) } by {
-      prove a.above(depth, name) == b.above(depth, name)
-    }
-  }
 }

@@ -115,8 +115,6 @@ proof fn same_measures(a: Totals, b: Totals, scope: Scope) {
     prove observed(b.observations, a.ladder, scope, measure)
       == observed(b.observations, b.ladder, scope, measure)
     permutation_of_equal_maps(a.observations, b.observations)
-    prove observed(a.observations, a.ladder, scope, measure)
-      == observed(b.observations, a.ladder, scope, measure)
   }
 }
 
