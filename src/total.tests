@@ -15,7 +15,7 @@ test "the mean of any values is between the least and the greatest" (
 }
 
 test "the float mean of five equal values is that value" {
-  value = (1 << 53) - 1
+  value = each(1, -1) * ((1 << 53) - 1)
   expect Total { count: 5, sum: i128(value) * 5 }.float_mean() == F64(value)
 }
 
