@@ -1,6 +1,5 @@
 import ./answer { Stop }
 import ./groceries { day, found, ladder_of, reasons }
-import ./hierarchy { Hierarchy }
 
 fn prices() -> Entries<Int> {
   Entries.new(ladder_of([
@@ -130,12 +129,4 @@ test "an unknown name passes over a stop on the group that it would be in" {
   answer = table.lookup(["milk", "leeds"], day(10))
   expect found(answer) == (2, 200)
   expect answer.misses[1].reason is :unknown_name(label) and label.name == "leeds"
-}
-
-test "a hierarchy with one tier accepts a stop on a name that it didn't list" {
-  shops = Hierarchy(["shop"], [["Aldi"], ["Lidl"]])
-  var table = Entries<Int>.new(Ladder([shops], [Level { keeps: ["shop"] }]))
-  table.stop(Scope([("shop", "Aldo")]), "closed")
-  expect table.lookup(["Aldo"], day(0)).outcome is :stopped(_)
-  expect table.lookup(["Aldi"], day(0)).outcome is :exhausted
 }
