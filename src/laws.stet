@@ -3,8 +3,9 @@
 
 import ./answer { Answer }
 import ./entries { Entries, Entry }
+import ./hierarchy { Hierarchy }
 import ./ladder { Ladder, equal_ladders_accept, met_in_any_form, same_path_added, same_stop_set }
-import ./scope { Scope }
+import ./scope { Label, Scope }
 import ./total { Total }
 import ./totals { Observation, Totals, history_is_ignored }
 
@@ -116,6 +117,46 @@ pub fn put_entry(
   answer
 }
 
+// If a hierarchy's names were listed, no stop or entry with another name is ever accepted for it.
+// The label has such a name: it wasn't listed, and no later path adds it.
+pub fn refuses_another_name(
+  tiers: [Text],
+  listed: [List<Text>],
+  ladder: Ladder,
+  later: [Change],
+  label: Label,
+  scope: Scope,
+  note: Text,
+  entry: Entry<Text>,
+) -> Bool {
+  require not listed.is_empty() and tiers.has(label.tier) and scope.labels.has(label)
+  require listed.all(path => not has_label(tiers, path, label))
+  require later.all(
+    change => change is not :add_path(tier, path)
+      or not (tiers.has(tier) and has_label(tiers, path, label))
+  )
+  claim if succeeds { result }
+
+  hierarchy = Hierarchy(tiers, listed)
+  part = ladder.hierarchies.find(hierarchy) else return true
+  spec depth = tiers.find(label.tier) else 0
+  var totals = Totals(ladder)
+  for change in later {
+    invariant totals.ladder.hierarchies.get(part) is some(grown)
+      and grown.tiers == tiers
+      and not grown.has_name(depth, label.name)
+
+    apply(edit totals, change)
+  }
+
+  prove not totals.ladder.accepts_scope(scope)
+  var entries = Entries<Text>.new(totals.ladder), refusals = 0
+  totals.stop(scope, note) catch _ { refusals += 1 }
+  entries.stop(scope, note) catch _ { refusals += 1 }
+  _ = entries.put(scope, entry) catch _ { refusals += 1 }
+  refusals == 3
+}
+
 // Every call that changes a table of observations.
 pub type Change =
   | add(Text, Observation)
@@ -156,6 +197,12 @@ fn apply_to_both(edit a: Totals, edit b: Totals, id: Str, change: Change) {
       :lift_stop(scope) => same_stop_set(a_before, b_before, a.ladder, b.ladder, scope, none)
     }
   }
+}
+
+// Whether a path, which ends at the widest tier, has a label's name at its tier.
+fn has_label(tiers: [Text], path: [Text], label: Label) -> Bool {
+  depth = tiers.find(label.tier) else return false
+  path.get(depth + path.size - tiers.size) == label.name
 }
 
 fn has_same_labels(a: Scope, b: Scope) -> Bool {

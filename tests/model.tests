@@ -14,8 +14,9 @@ type Small = Int where 0 <= it <= 3
 type Key = [Name; 3]
 type Path = [Name; 4]
 
-// A hierarchy starts with paths from a and b. Only a step can add one from c.
-data Part { top: Small, above_a: [Name; 3], above_b: [Name; 3] }
+// A hierarchy starts with paths from a and b, or from a, or with none. Only a step can add c.
+type Listed = both | one | neither
+data Part { top: Small, listed: Listed, above_a: [Name; 3], above_b: [Name; 3] }
 
 // A depth of none drops the part. The level lists its tiers in an order that `turn` chooses.
 data Rung { depths: [Small?; 3], turn: Small, min_sources: Small, max_days: Small? }
@@ -26,6 +27,7 @@ data Model {
   tiers: List<List<Text>>,
   rungs: List<Rung>,
   parents: Map<Label, Text> = Map(),  // A name in a widest tier has the parent "".
+  open_parts: Set<Int> = Set(),       // Those with one tier that were made with no names.
   stops: Map<Scope, Text> = Map(),
 }
 
@@ -48,12 +50,14 @@ fn start(shape: Shape) -> (Model, Ladder) {
   var hierarchies = List<Hierarchy>()
   for n, part in parts {
     var paths = List<List<Text>>()
-    for (name, above) in [(Name.a, part.above_a), (Name.b, part.above_b)] {
+    starts = [(Name.a, part.above_a), (Name.b, part.above_b)]
+    for (name, above) in starts[..2 - Int(part.listed)] {
       path = model.fitted(n, 0, [name, above[0], above[1], above[2]])
       model.learn(n, 0, path)
       paths.push(path)
     }
 
+    if part.top == 0 and paths.is_empty() { model.open_parts.add(n) }
     hierarchies.push(Hierarchy(model.tiers[n], paths))
   }
 
@@ -71,7 +75,7 @@ fn Model.label(self, part: Int, depth: Int, name: Str) -> Label {
 }
 
 fn Model.knows(self, part: Int, depth: Int, name: Str) -> Bool {
-  @tiers[part].size == 1 or @parents.has(@label(part, depth, name))
+  @open_parts.has(part) or @parents.has(@label(part, depth, name))
 }
 
 // Changes a path to follow the parents that are known already, so that it can be added.
