@@ -35,7 +35,7 @@ level 1 (category dairy, region North): 110p
 demo/main.stet goes on to stops and removal.
 
 ## The pieces
-- A **Hierarchy** lists the tiers of one part of the key, narrowest first, and paths through them. A name has one parent, so two towns need different names. With only one tier, as in `Hierarchy(["shop"])`, any name is accepted, even if you list some.
+- A **Hierarchy** lists the tiers of one part of the key, narrowest first, and paths through them. A name has one parent, so two towns need different names. It knows just the names in those paths, and any that `add_path` adds. The exception is an *open* hierarchy, which is made with one tier and no paths, as in `Hierarchy(["shop"])`. That accepts any name, and always will, so `add_path` leaves it as it is.
 - A **Level** names the tiers that it keeps, and drops the other parts. It may ask for `min_sources` and a `max_age`. Levels are tried in order and numbered from 0. Two can keep the same tiers, to try this week and then this year.
 - A **Scope** is what a key becomes at a level, such as `Scope([("category", "dairy"), ("region", "North")])`. Entries and stops are put at scopes.
 - A **Ladder** holds the hierarchies and levels, and you make one of two tables from it.
@@ -95,7 +95,8 @@ With a million observations and four levels, bench/main.stet took about 10 µs f
 
 **Stops and entries**
 - One is accepted exactly when some level keeps just its tiers and its names are known. That includes every scope that a lookup can reach.
-- It's then met by every key beneath it, at each such level that the search gets to, in whatever order you gave its labels. No other key meets it.
+- If you listed a hierarchy's names, none is ever accepted with a name that you didn't list or add.
+- One that's accepted is met by every key beneath it, at each such level that the search gets to, in whatever order you gave its labels. No other key meets it.
 
 **Changes**
 - A hierarchy or a ladder holds what you declared and nothing more. It's refused exactly when it breaks a rule, and so is a path or an observation.

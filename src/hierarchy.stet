@@ -16,11 +16,13 @@ pub type Hierarchy {
     every name: Text { is_linked(@ancestors, depth, name) }
   }
 
-// Each path has a name for every tier, as in ["Leeds", "Yorkshire", "England"].
+// Each path has a name for every tier, as in ["Leeds", "Yorkshire", "England"]. With one tier and
+// no paths, the hierarchy is open: it accepts any name, and always will.
 pub fn Hierarchy.new(tiers: [Text], paths: [List<Text>] = []) -> Hierarchy fails Problem {
   claim never panics
   claim succeeds == (tiers.size >= 1 and tiers.all_distinct(tier => tier) and agree(tiers, paths))
   claim if succeeds { result.tiers == tiers }
+  claim if succeeds { result.is_open() == (tiers.size == 1 and paths.is_empty()) }
   claim if succeeds {
     every path in paths { result.has_path(0, path) }
   }
@@ -43,7 +45,7 @@ pub fn Hierarchy.new(tiers: [Text], paths: [List<Text>] = []) -> Hierarchy fails
     }
   }
 
-  narrowest = tiers.first() else fail :no_tiers
+  if tiers.is_empty() { fail :no_tiers }
   if first_repeat(tiers) is some(tier) { fail :repeated_tier(tier) }
 
   var hierarchy = Hierarchy { tiers, ancestors: List.filled(tiers.size, Map()) }
@@ -57,24 +59,35 @@ pub fn Hierarchy.new(tiers: [Text], paths: [List<Text>] = []) -> Hierarchy fails
       }
     }
 
-    hierarchy.add_path(narrowest, path)
+    hierarchy.check_path(0, path)
+    hierarchy.store_path(0, path)
   }
 
   hierarchy
 }
 
 // Adds a name at a tier, followed by the names above it. Any of them may be known already.
+// An open hierarchy stays as it is.
 pub fn Hierarchy.add_path(edit self, tier: Str, path: [Text]) fails Problem {
   claim never panics
   claim if fails { identical(self, old self) }
   claim @extends(old self)
   claim succeeds == (old self).accepts(tier, path)
   claim if succeeds { @is_with_path(old self, path) }
+  claim @is_open() == (old self).is_open()
   claim if succeeds and path.size == @tiers.size {
     every depth, group in path { @is_under(path[0], depth, group) }
   }
 
   start = @depth_of(tier) else fail :unknown_tier(tier)
+  @check_path(start, path)
+  if not @is_open() { @store_path(start, path) }
+}
+
+fn Hierarchy.check_path(self, start: Size, path: [Text]) fails Problem {
+  proved require start < @tiers.size
+  claim succeeds == @fits(start, path)
+
   expected = @tiers.size - start
   if path.size != expected {
     fail :wrong_path_size(WrongSize { expected, given: path.size })
@@ -86,6 +99,12 @@ pub fn Hierarchy.add_path(edit self, tier: Str, path: [Text]) fails Problem {
       fail :other_parent(name)
     }
   }
+}
+
+fn Hierarchy.store_path(edit self, start: Size, path: [Text]) {
+  proved require @fits(start, path)
+  claim never panics
+  claim @only_adds(old self, path)
 
   for at, name in path {
     invariant @ancestors.size == @tiers.size
@@ -121,9 +140,11 @@ internal fn Hierarchy.depth_of(self, tier: Str) -> Size? {
   try @tiers.find_where(each => each == tier)
 }
 
-// With only one tier there's nothing to declare about a name, so every name is known.
+// With only one tier there's nothing to declare about a name, so none have to be listed.
+internal fn Hierarchy.is_open(self) -> Bool { @tiers.size == 1 and @ancestors[0].is_empty() }
+
 internal fn Hierarchy.knows(self, depth: Size, name: Str) -> Bool {
-  @tiers.size == 1 or @ancestors[depth].has(name)
+  @is_open() or @ancestors[depth].has(name)
 }
 
 // Returns what a name of the narrowest tier is called at a depth, or none if it isn't known.
@@ -157,7 +178,7 @@ internal fn first_repeat(names: [Text]) -> Text? {
 internal spec fn Hierarchy.is_under(self, name: Str, depth: Int, group: Str) -> Bool {
   above = @ancestors.first()?.get(name)
   if depth == 0 {
-    name == group and (@tiers.size == 1 or above is not none)
+    name == group and (@is_open() or above is not none)
   } else {
     above is some(names) and names.get(depth - 1) is some(found) and found == group
   }
@@ -194,7 +215,7 @@ internal spec fn Hierarchy.above(self, depth: Int, name: Str) -> [Text]? {
 }
 
 internal spec fn Hierarchy.has_name(self, depth: Int, name: Str) -> Bool {
-  @tiers.size == 1 or @above(depth, name) is not none
+  @is_open() or @above(depth, name) is not none
 }
 
 // Whether each name of a path that starts at a depth has the rest of the path above it.
@@ -206,7 +227,11 @@ internal spec fn Hierarchy.has_path(self, start: Int, path: [Text]) -> Bool {
 // Whether a path has a name for a tier and each wider one, and moves none to another group.
 internal spec fn Hierarchy.accepts(self, tier: Str, path: [Text]) -> Bool {
   start = @tiers.size - path.size
-  @tiers.get(start) is some(first) and first == tier and every at, name in path {
+  @tiers.get(start) is some(first) and first == tier and @fits(start, path)
+}
+
+spec fn Hierarchy.fits(self, start: Int, path: [Text]) -> Bool {
+  start + path.size == @tiers.size and every at, name in path {
     @above(start + at, name) is not some(known) or known == path[at + 1..]
   }
 }
@@ -222,8 +247,13 @@ spec fn agree(tiers: [Text], paths: [List<Text>]) -> Bool {
   }
 }
 
-// Whether this is an earlier hierarchy with a path added, and no other change.
+// Whether this is what `add_path` should make of an earlier hierarchy.
 internal spec fn Hierarchy.is_with_path(self, before: Hierarchy, path: [Text]) -> Bool {
+  if before.is_open() { identical(self, before) } else { @only_adds(before, path) }
+}
+
+// Whether this is an earlier hierarchy with a path added, and no other change.
+spec fn Hierarchy.only_adds(self, before: Hierarchy, path: [Text]) -> Bool {
   start = @tiers.size - path.size
   @tiers == before.tiers and @has_path(start, path) and every depth in 0..@tiers.size {
     every name: Text {
@@ -245,7 +275,10 @@ internal proof fn has_one_result(
   require a_before == b_before, a.is_with_path(a_before, path), b.is_with_path(b_before, path)
   claim a == b
 
+  prove a_before.is_open() == b_before.is_open()
   prove every depth in 0..a.tiers.size {
     every name: Text { a.above(depth, name) == b.above(depth, name) }
+  } by {
+    cases a_before.is_open()
   }
 }

@@ -15,7 +15,7 @@ test "an unknown name generalizes to nothing, even if a wider tier has it" {
   expect places().generalize(each("Paris", "Yorkshire", ""), each(0..3)) is none
 }
 
-test "a hierarchy with one tier knows every name" {
+test "a hierarchy with one tier and no paths knows every name" {
   expect Hierarchy.new(["shop"]).generalize("any shop", 0) == "any shop"
 }
 
@@ -57,4 +57,12 @@ test "a bad path is refused whole" {
 test "a hierarchy needs tiers, each with its own name" {
   expect Hierarchy.new([]) fails :no_tiers
   expect Hierarchy.new(["town", "region", "town"]) fails :repeated_tier("town")
+}
+
+test "an open hierarchy checks a path, and keeps none" {
+  var shops = Hierarchy.new(["shop"])
+  shops.add_path("shop", ["Aldi"])
+  expect shops.add_path("shop", ["Aldi", "cheap"]) fails :wrong_path_size(_)
+  expect shops.add_path("town", ["Aldi"]) fails :unknown_tier("town")
+  expect shops == Hierarchy.new(["shop"])
 }
