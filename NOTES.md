@@ -1,12 +1,7 @@
 # Notes
 
 ## Open questions
-SPEC.md leaves these open. Each has the answer that the package gives today.
-- **When is a total fresh enough?** Only the observations within the level's age limit count, toward both its value and its sources. The other reading is that one recent observation makes the whole total fresh, but that would pass off years of old data as current.
-- **What about data dated after the time of the lookup?** It doesn't count until that time comes. Otherwise a mistyped year would stay fresh for good.
-- **What if a key has a name that its hierarchy lacks?** A lookup misses the levels that keep that part, says so, and tries the rest. So it can't meet a stop on the group that the name would have been in: with the North stopped, "Leeds" gets no value, but "leeds" gets a wider level's. The alternative is to refuse the lookup, which would also leave a new product with no estimate. An observation with such a name is refused if any level keeps that part, since it couldn't count there.
-- **Does a stop at a wide level cancel a narrower answer?** No. It only ends a search that reaches it.
-- **Should a table give its paths back?** It doesn't, so a program that saves a table has to keep them itself. The alternative is a call that lists a hierarchy's paths.
+There are none.
 
 ## Rules that must always hold
 1. My answer comes from the first level that qualifies, and I'm told why each earlier one didn't.
@@ -17,14 +12,21 @@ SPEC.md leaves these open. Each has the answer that the package gives today.
 6. A call that's refused changes nothing.
 7. A stop or an entry that was accepted is met by the keys beneath it, and by no others.
 8. If I listed a hierarchy's names, no stop or entry with another name is ever accepted for it.
+9. A table that I rebuild from only what I can read of it gives the same answers as the first, and accepts and refuses the same calls.
 
 ## Other rules
+- Only the observations within a level's age limit count there, toward both its value and its sources.
+- Data that's dated after the lookup doesn't count until its time comes.
 - Something that's exactly `max_age` old is still fresh.
 - A level with no `min_sources` still needs a fixed entry or one fresh observation.
+- A key with an unknown name misses the levels that keep that part, and tries the rest, so it can pass a stop that was meant for it.
 - If a level needs several names that are unknown, its miss gives the first in the key.
+- An observation with an unknown name is refused if any level keeps that part, since it couldn't count there.
+- A stop at a wide level doesn't cancel a narrower answer. It only ends a search that reaches it.
 - A stop never expires. An entry or observations beneath it are kept, and those observations still count in other scopes.
 - An entry or a stop is refused if no level keeps just its tiers, or if it has a name that its hierarchy lacks. A misspelled stop would otherwise never take effect.
 - An open hierarchy still refuses a path of the wrong size, though it keeps none.
+- A hierarchy lists one path for each name that has no name beneath it, narrowest tier first, and then by first name. Names sort by their bytes, so "York" comes before "ely".
 - A name can't be moved to another group or taken out of a hierarchy. That takes a new table.
 - No two tiers can have the same name, even in different hierarchies. A name can be used in several tiers.
 - Names, sources and ids are compared exactly, so "Ann" and "ann" are two sources.
