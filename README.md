@@ -48,8 +48,11 @@ demo/main.stet goes on to stops and removal.
 | Both | `lookup(key, now)` | Returns an outcome, and a miss for each level before it. |
 | | `stop(scope, note)`, `lift_stop(scope)` | Ends any search that reaches the scope, with no value and no fallback. |
 | | `add_path(tier, path)` | Adds a name, as in `add_path("product", ["kefir", "dairy"])`. |
+| | `ladder.hierarchies[part].paths()` | Lists the paths for one part of the key, as they stand now. |
 
 A miss's reason is `:unknown_name`, `:no_entry`, `:in_future`, `:too_old(age)` or `:too_few_sources(found, needed)`. A call that's refused fails with a `Problem`.
+
+`paths()` gives a `TierPath` for each name that has no name beneath it, with the `tier` at which it starts and its `names`. So a region that has no towns yet is there too. Those that start at the narrowest tier come first, and within a tier they're sorted by their first name. An open hierarchy has none.
 
 `Totals` finds a `Total`, which has a `count`, a `sum`, `mean(rounding)` and `float_mean()`. **Only the observations that are fresh at that level count,** toward the total and toward the sources. Values are whole numbers, such as pence, so that a removal is exact.
 
@@ -77,7 +80,7 @@ fn main() {
 }
 ```
 
-The package reads no clock and saves nothing. To save or rebuild a table, read its `observations` or `entries`, and its `ladder.stops`. **Keep your own record of the paths, including those that you give to `add_path`.** They can't be read back, and a new table refuses any observation, entry or stop whose names it lacks.
+The package reads no clock and saves nothing. To save or rebuild a table, read its `observations` or `entries`, and its `ladder.stops`. It needs the paths too, since a new table refuses any observation, entry or stop whose names it lacks.
 
 With a million observations and four levels, bench/main.stet took about 10 µs for an add or a removal, 5 to 20 µs for a lookup with plenty of sources, and 1.2 GB in all. A level that's short of sources is slower, since it visits each of them all through its window. With a million observations in one scope, that took 0.25 ms for 2 sources and 3 ms for 49.
 

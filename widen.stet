@@ -14,6 +14,7 @@ import ./src/totals
 
 // Describing the search.
 pub type Hierarchy = hierarchy.Hierarchy
+pub type TierPath = hierarchy.TierPath
 pub type Ladder = ladder.Ladder
 pub type Level = ladder.Level
 pub type Scope = scope.Scope

@@ -16,6 +16,9 @@ pub type Hierarchy {
     every name: Text { is_linked(@ancestors, depth, name) }
   }
 
+// A name at a tier, followed by the names above it, as `add_path` takes them.
+pub data TierPath { tier: Text, names: List<Text> }
+
 // Each path has a name for every tier, as in ["Leeds", "Yorkshire", "England"]. With one tier and
 // no paths, the hierarchy is open: it accepts any name, and always will.
 pub fn Hierarchy.new(tiers: [Text], paths: [List<Text>] = []) -> Hierarchy fails Problem {
@@ -82,6 +85,31 @@ pub fn Hierarchy.add_path(edit self, tier: Str, path: [Text]) fails Problem {
   start = @depth_of(tier) else fail :unknown_tier(tier)
   @check_path(start, path)
   if not @is_open() { @store_path(start, path) }
+}
+
+// Returns a path for each name that has no name beneath it. Those that start at the narrowest tier
+// come first, and within a tier they're sorted by their first name. An open hierarchy has none.
+pub fn Hierarchy.paths(self) -> List<TierPath> {
+  var paths = List<TierPath>()
+  for depth, tier in @tiers {
+    for name in @leaves(depth) {
+      paths.push(TierPath { tier, names: [name] + @ancestors[depth][name] })
+    }
+  }
+
+  paths
+}
+
+// Returns the names at a depth that have no name beneath them, in order.
+fn Hierarchy.leaves(self, depth: Size) -> List<Text> {
+  proved require depth < @tiers.size
+
+  var parents = Set<Text>()
+  if depth > 0 {
+    for _, above in @ancestors[depth - 1] { parents.add(above[0]) }
+  }
+
+  @ancestors[depth].keys().filter(name => not parents.has(name)).sorted()
 }
 
 fn Hierarchy.check_path(self, start: Size, path: [Text]) fails Problem {

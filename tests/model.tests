@@ -3,7 +3,7 @@
 // which it climbs one parent at a time.
 
 import widen { Answer, Entries, Entry, Found, Hierarchy, Ladder, Level, Miss, Observation }
-import widen { Label, Problem, Reason, Scope, Stop, Total, Totals }
+import widen { Label, Problem, Reason, Scope, Stop, TierPath, Total, Totals }
 
 // Every tier uses the same three names, so that one could be confused with another.
 type Name = a | b | c
@@ -94,6 +94,24 @@ fn Model.learn(edit self, part: Int, depth: Int, path: [Text]) {
   for at, name in path {
     @parents[@label(part, depth + at, name)] = path.get(at + 1) else ""
   }
+}
+
+fn Model.paths(self, part: Int) -> List<TierPath> {
+  var paths = List<TierPath>()
+  if @open_parts.has(part) { return paths }
+
+  for depth, tier in @tiers[part] {
+    for name in Name.all {
+      is_parent = depth > 0
+        and Name.all.any(child => @parents.get(@label(part, depth - 1, child.name)) == name.name)
+
+      if @knows(part, depth, name.name) and not is_parent {
+        paths.push(TierPath { tier, names: @fitted(part, depth, [name; 4]) })
+      }
+    }
+  }
+
+  paths
 }
 
 // Returns the part and the depth of each tier that a level keeps.
@@ -344,6 +362,11 @@ test "both tables agree with the model" (shape: Shape, steps: List<Step>) {
   (model, ladder) = start(shape)
   var world = World { model, totals: Totals(ladder), entries: Entries<Int>.new(ladder) }
   for step in steps { world.take_step(step) }
+  for part in 0..world.model.tiers.size {
+    expect world.totals.ladder.hierarchies[part].paths() == world.model.paths(part)
+    expect world.entries.ladder.hierarchies[part].paths() == world.model.paths(part)
+  }
+
   for key in world.model.every_key() {
     for today in -1..=5 { world.expect_same_answers(key, today) }
   }

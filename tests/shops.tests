@@ -53,6 +53,8 @@ test "a shop can be added to those that were listed" {
   table.add("3", seen("Aldo", 900))
   expect found(table, "Aldo") == (0, 1, 900)
   expect found(table, "Tesco") == (1, 3, 1200)
+  expect table.ladder.hierarchies[0].paths().map(path => "{path.tier} {path.names.join(", ")}")
+    == ["shop Aldi", "shop Aldo", "shop Lidl"]
 }
 
 test "if no shops were listed, any is accepted, even after one is added" {
@@ -62,6 +64,7 @@ test "if no shops were listed, any is accepted, even after one is added" {
   expect found(table, "Lidl") == (0, 1, 200)
   expect found(table, "Tesco") == (1, 1, 200)
   expect reasons(table, "Tesco") == [:no_entry]
+  expect table.ladder.hierarchies[0].paths().is_empty()
 }
 
 test "an observation can be at a shop that wasn't listed if no level keeps the shop" {
