@@ -72,16 +72,77 @@ fn main() {
 
   for town in ["Leeds", "York"] {
     match couriers.lookup([town], now).outcome {
-      :found(found) => Console.print("{town}: {found.value}")  // Leeds: Pennine Post
-      :stopped(stop) => Console.print("{town}: {stop.note}")  // York: flooded
+      :found(found) => Console.print("{town}: {found.value}")
+      :stopped(stop) => Console.print("{town}: {stop.note}")
       :exhausted => Console.print("{town}: no courier")
     }
   }
 }
 ```
+```
+Leeds: Pennine Post
+York: flooded
+```
 
-The package reads no clock and saves nothing. To save or rebuild a table, read its `observations` or `entries`, and its `ladder.stops`. It needs the paths too, since a new table refuses any observation, entry or stop whose names it lacks.
+## Saving and rebuilding
+The package reads no clock and saves nothing, but you can read all that it takes to rebuild a table: each hierarchy's `tiers` and `paths()`, the ladder's `levels` and `stops`, and the table's `observations` or `entries`. Save those in any format.
 
+**Give the paths that start at the narrowest tier to `Hierarchy`,** and only the others to `add_path`. A one-tier hierarchy that's made with no paths is open, whatever you add to it afterward.
+
+```stet
+import local/widen { Hierarchy, Ladder, Level, Observation, Scope, TierPath, Totals }
+
+fn rebuild_hierarchy(tiers: [Text], paths: [TierPath]) -> Hierarchy {
+  full = paths.filter(path => path.tier == tiers[0])
+  var hierarchy = Hierarchy(tiers, full.map(path => path.names))
+  for path in paths {
+    if path.tier != tiers[0] { hierarchy.add_path(path.tier, path.names) }
+  }
+
+  hierarchy
+}
+
+fn rebuild_ladder(first: Ladder) -> Ladder {
+  hierarchies = first.hierarchies.map(each => rebuild_hierarchy(each.tiers, each.paths()))
+  var ladder = Ladder(hierarchies, first.levels)
+  for scope, note in first.stops { ladder.stop(scope, note) }
+  ladder
+}
+
+fn rebuild_totals(first: Totals) -> Totals {
+  var table = Totals(rebuild_ladder(first.ladder))
+  for id, observation in first.observations { table.add(id, observation) }
+  table
+}
+
+fn main() {
+  now = Clock.now()
+  places = Hierarchy(["town", "region"], [["Ely", "East"]])
+  var first = Totals(Ladder([places], [Level { keeps: ["region"] }]))
+  first.add_path("region", ["Wales"])
+  first.add_path("town", ["Diss", "East"])
+  first.add("receipt 1", Observation { key: ["Diss"], value: 100, source: "ann", at: now })
+  first.stop(Scope([("region", "Wales")]), "no deliveries")
+
+  prices = rebuild_totals(first)
+  for path in prices.ladder.hierarchies[0].paths() {
+    Console.print("{path.tier}: {path.names.join(", ")}")
+  }
+
+  if prices.lookup(["Ely"], now).outcome is :found(found) {
+    Console.print("Ely: {found.value.mean()}p")
+  }
+}
+```
+```
+town: Diss, East
+town: Ely, East
+region: Wales
+Ely: 100p
+```
+For fixed entries, make an `Entries` from the rebuilt ladder, and fill it with `for scope, entry in first.entries { table.put(scope, entry) }`.
+
+## Speed
 With a million observations and four levels, bench/main.stet took about 10 µs for an add or a removal, 5 to 20 µs for a lookup with plenty of sources, and 1.2 GB in all. A level that's short of sources is slower, since it visits each of them all through its window. With a million observations in one scope, that took 0.25 ms for 2 sources and 3 ms for 49.
 
 ## What's proved
@@ -118,6 +179,7 @@ src/laws.stet has the rules that span several calls, and src/proofs/ has the lem
 - Which `Problem` a refused call fails with, and the wording of messages.
 - That `mean` rounds half to even if you name no way.
 - That `float_mean` lies between the least value and the greatest.
+- That the examples on this page print what's shown (test/readme.sh).
 - That a scope of 300,000 observations works (test/large.stet). Speed and memory are only measured, by hand.
 
-Both tables are compared with a slow model (tests/model.tests), on generated ladders of up to three hierarchies with up to four tiers each, as observations, entries, stops and names change.
+Both tables are compared with a slow model (tests/model.tests), on generated ladders of up to three hierarchies with up to four tiers each, as observations, entries, stops and names change, and as the tables are rebuilt.

@@ -4,6 +4,7 @@
 
 import widen { Answer, Entries, Entry, Found, Hierarchy, Ladder, Level, Miss, Observation }
 import widen { Label, Problem, Reason, Scope, Stop, TierPath, Total, Totals }
+import ./rebuilding { rebuild_entries, rebuild_totals }
 
 // Every tier uses the same three names, so that one could be confused with another.
 type Name = a | b | c
@@ -246,6 +247,7 @@ type Step =
   | remove_source(Source)
   | change(Aim, Edit)
   | add_path(part: Small, depth: Small, Path, is_fitted: Bool)
+  | rebuild
 
 fn World.take_step(edit self, step: Step) {
   match step {
@@ -271,6 +273,10 @@ fn World.take_step(edit self, step: Step) {
     :add_path(part_pick, depth_pick, names, is_fitted) => if not @model.tiers.is_empty() {
       part = part_pick % @model.tiers.size
       @add_path(part, depth_pick % @model.tiers[part].size, names, is_fitted)
+    }
+    :rebuild => {
+      @totals = rebuild_totals(@totals)
+      @entries = rebuild_entries(@entries)
     }
   }
 }

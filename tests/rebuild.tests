@@ -1,6 +1,7 @@
 // A program saves or rebuilds a table from what it can read of it.
 
 import widen { Entries, Entry, Hierarchy, Ladder, Level, Observation, Scope, Totals }
+import ./rebuilding { rebuild_totals }
 
 fn ladder_with_hull_in(region: Text) -> Ladder {
   places = Hierarchy(["town", "region"], [["Hull", region], ["York", "North"], ["Ely", "East"]])
@@ -44,4 +45,25 @@ test "a saved table is rebuilt with the paths that the program kept" {
   after.add_path("town", ["Diss", "East"])
   for id, each in before.observations { after.add(id, each) }
   expect after.lookup(["Ely"], now) == before.lookup(["Ely"], now)
+}
+
+test "a rebuilt table has the names that were added, and a stop on a region with no towns" {
+  now = Moment.epoch()
+  places = Hierarchy(["town", "region"], [["Leeds", "North"], ["Ely", "East"]])
+  var before = Totals(Ladder([places], [Level { keeps: ["region"] }, Level { keeps: [] }]))
+  before.add_path("region", ["Wales"])
+  before.add_path("town", ["Diss", "East"])
+  before.add_path("town", ["Leeds", "North"])
+  before.add("1", Observation { key: ["Diss"], value: 100, source: "ann", at: now })
+  before.stop(Scope([("region", "Wales")]), "closed")
+
+  var after = rebuild_totals(before)
+  expect after.lookup(["Ely"], now).outcome is :found(found)
+    and found.level == 0
+    and found.value.sum == 100
+
+  after.add_path("town", ["Bala", "Wales"])
+  expect after.lookup(["Bala"], now).outcome is :stopped(stop) and stop.level == 0
+  expect after.ladder.hierarchies[0].paths().map(path => path.names[0])
+    == ["Bala", "Diss", "Ely", "Leeds"]
 }

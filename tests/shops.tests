@@ -1,6 +1,7 @@
 // A hierarchy with one tier keeps to its names if it was made with any, and otherwise takes all.
 
 import widen { Entries, Entry, Hierarchy, Label, Ladder, Level, Observation, Reason, Scope, Totals }
+import ./rebuilding { rebuild_totals }
 
 const now = Moment.epoch()
 
@@ -71,4 +72,15 @@ test "an observation can be at a shop that wasn't listed if no level keeps the s
   var table = Totals(Ladder([Hierarchy(["shop"], [["Aldi"], ["Lidl"]])], [Level { keeps: [] }]))
   table.add("1", seen("Aldo", 900))
   expect found(table, "Aldi") == (0, 1, 900)
+}
+
+test "a rebuilt table keeps to its shops only if the first did" {
+  var listed = rebuild_totals(aldi_and_lidl())
+  expect listed.stop(shop("Aldo"), "closed") fails :unknown_name(label) and label == aldo()
+
+  var first = Totals(ladder_of([]))
+  first.add_path("shop", ["Aldi"])
+  first.add("1", seen("Lidl", 200))
+  var open = rebuild_totals(first)
+  expect open.stop(shop("Tesco"), "closed") succeeds
 }
