@@ -46,7 +46,7 @@ demo/main.stet goes on to stops and removal.
 | | `remove(id)`, `remove_where(test)` | Takes observations out again. Old ones stay in memory until you do. |
 | `Entries<V>` | `put(scope, entry)`, `get(scope)`, `remove(scope)` | Keeps one fixed entry for a scope, with a value of any type. |
 | Both | `lookup(key, now)` | Returns an outcome, and a miss for each level before it. |
-| | `stop(scope, note)`, `lift_stop(scope)` | Ends any search that reaches the scope, with no value and no fallback. |
+| | `stop(scope, note)`, `lift_stop(scope)` | Ends any search that reaches the scope, with no value and no fallback. A misspelled key [can pass one](#stops-and-unknown-names). |
 | | `add_path(tier, path)` | Adds a name, as in `add_path("product", ["kefir", "dairy"])`. |
 | | `ladder.hierarchies[part].paths()` | Lists the paths for one part of the key, as they stand now. |
 
@@ -83,6 +83,40 @@ fn main() {
 Leeds: Pennine Post
 York: flooded
 ```
+
+## Stops and unknown names
+A stop only ends a search that reaches it, so it doesn't cancel an answer from an earlier level.
+
+**A key with an unknown name can pass a stop that was meant for it.** The package can't tell a misspelled name from a new one, so the key misses the levels that keep that part, along with their stops, and tries the rest. Such an answer always has an `:unknown_name` miss. If you can't risk it, look for one before you use the value:
+
+```stet
+import local/widen { Hierarchy, Ladder, Level, Observation, Scope, Totals }
+
+fn main() {
+  now = Clock.now()
+  places = Hierarchy(["town", "region"], [["Leeds", "North"], ["Ely", "East"]])
+  var prices = Totals(Ladder([places], [Level { keeps: ["region"] }, Level { keeps: [] }]))
+  prices.add("receipt 1", Observation { key: ["Ely"], value: 100, source: "ann", at: now })
+  prices.stop(Scope([("region", "North")]), "no deliveries")
+
+  for town in ["Ely", "Leeds", "leeds"] {
+    answer = prices.lookup([town], now)
+    has_unknown_name = answer.misses.any(miss => miss.reason is :unknown_name(_))
+    match answer.outcome {
+      :found(_) if has_unknown_name => Console.print("{town}: may have passed a stop")
+      :found(found) => Console.print("{town}: {found.value.mean()}p")
+      :stopped(stop) => Console.print("{town}: {stop.note}")
+      :exhausted => Console.print("{town}: not enough evidence")
+    }
+  }
+}
+```
+```
+Ely: 100p
+Leeds: no deliveries
+leeds: may have passed a stop
+```
+No name is unknown to an open hierarchy, so there a misspelled stop is accepted, and a misspelled key has no such miss. List the names of any part that you put stops on.
 
 ## Saving and rebuilding
 The package reads no clock and saves nothing, but you can read all that it takes to rebuild a table: each hierarchy's `tiers` and `paths()`, the ladder's `levels` and `stops`, and the table's `observations` or `entries`. Save those in any format.

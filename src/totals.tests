@@ -1,5 +1,6 @@
 import ./answer { Stop }
 import ./groceries { day, found, ladder_of, reasons }
+import ./hierarchy { Hierarchy }
 import ./scope { Label }
 
 fn prices() -> Totals {
@@ -111,6 +112,20 @@ test "a stop holds against any evidence, until it's lifted" {
 
   table.lift_stop(scope)
   expect found(table.lookup(["milk", "Leeds"], day(5))) == (0, Total { count: 3, sum: 200 })
+}
+
+test "a misspelled key passes a stop, and its miss says that the name is unknown" {
+  places = Hierarchy(["town", "region"], [["Leeds", "North"], ["Ely", "East"]])
+  var table = Totals.new(Ladder([places], [Level { keeps: ["region"] }, Level { keeps: [] }]))
+  table.add_path("region", ["Wales"])
+  table.add_path("town", ["Diss", "East"])
+  table.add("1", Observation { key: ["Ely"], value: 100, source: "ann", at: day(0) })
+  table.stop(Scope([("region", "North")]), "closed")
+  expect table.lookup(["Leeds"], day(0)).outcome is :stopped(stop) and stop.level == 0
+
+  answer = table.lookup(["leeds"], day(0))
+  expect found(answer) == (1, Total { count: 1, sum: 100 })
+  expect reasons(answer) == [:unknown_name(Label { tier: "town", name: "leeds" })]
 }
 
 test "removing an observation restores the earlier answer, and frees its id" {
