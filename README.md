@@ -196,11 +196,14 @@ With a million observations and four levels, bench/main.stet took about 10 µs f
 - If you listed a hierarchy's names, none is ever accepted with a name that you didn't list or add.
 - One that's accepted is met by every key beneath it, at each such level that the search gets to, in whatever order you gave its labels. No other key meets it.
 
+**Paths**
+- `paths()` has one path for each name that has no name beneath it, and no others, in the order given above. Each has the name's own tier and groups.
+
 **Changes**
 - A hierarchy or a ladder holds what you declared and nothing more. It's refused exactly when it breaks a rule, and so is a path or an observation.
 - Each call that changes a table changes just the observations, entry, stop or path that it names. `get`, `put`, `remove` and `lift_stop` return what was there.
 - A refused call leaves a table as it was.
-- No call that makes, changes or searches a hierarchy, a ladder or a table panics, unless memory runs out. In particular, a removal always finds its observation in each total.
+- No call that makes, changes, lists or searches a hierarchy, a ladder or a table panics, unless memory runs out. In particular, a removal always finds its observation in each total.
 
 src/laws.stet has the rules that span several calls, and src/proofs/ has the lemmas.
 

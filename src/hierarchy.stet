@@ -90,26 +90,70 @@ pub fn Hierarchy.add_path(edit self, tier: Str, path: [Text]) fails Problem {
 // Returns a path for each name that has no name beneath it. Those that start at the narrowest tier
 // come first, and within a tier they're sorted by their first name. An open hierarchy has none.
 pub fn Hierarchy.paths(self) -> List<TierPath> {
+  claim never panics
+  claim @are_its_paths(result) and is_in_listing_order(result)
+
   var paths = List<TierPath>()
-  for depth, tier in @tiers {
-    for name in @leaves(depth) {
-      paths.push(TierPath { tier, names: [name] + @ancestors[depth][name] })
+  for depth in 0..@tiers.size {
+    invariant is_in_listing_order(paths)
+    invariant every path in paths {
+      @is_leaf_path(path) and path.names.size > @tiers.size - depth
     }
+
+    invariant every done in 0..depth { @lists_leaves(paths, done) }
+
+    paths.append(@paths_from(depth))
   }
 
   paths
 }
 
+fn Hierarchy.paths_from(self, depth: Size) -> List<TierPath> {
+  proved require depth < @tiers.size
+  claim never panics
+  claim @lists_leaves(result, depth) and is_in_listing_order(result)
+  claim every path in result {
+    @is_leaf_path(path) and path.names.size == @tiers.size - depth
+  }
+
+  @leaves(depth)
+    .map(name => TierPath { tier: @tiers[depth], names: [name] + @ancestors[depth][name] })
+}
+
 // Returns the names at a depth that have no name beneath them, in order.
 fn Hierarchy.leaves(self, depth: Size) -> List<Text> {
   proved require depth < @tiers.size
-
-  var parents = Set<Text>()
-  if depth > 0 {
-    for _, above in @ancestors[depth - 1] { parents.add(above[0]) }
+  claim never panics
+  claim every name: Text { result.has(name) == @is_leaf(depth, name) }
+  claim every j in 0..result.size {
+    every i in 0..j { result[i] < result[j] }
   }
 
-  @ancestors[depth].keys().filter(name => not parents.has(name)).sorted()
+  parents = @parents(depth)
+  var names = @ancestors[depth].keys().filter(name => not parents.has(name))
+  prove every name: Text { names.has(name) == @is_leaf(depth, name) }
+  prove names.all_distinct(name => name)
+  names.sort()
+  prove names.all_distinct(name => name)
+  names
+}
+
+// Returns the names at a depth that have a name beneath them.
+fn Hierarchy.parents(self, depth: Size) -> Set<Text> {
+  proved require depth < @tiers.size
+  claim never panics
+  claim every name: Text { result.has(name) == @is_parent(depth, name) }
+
+  var parents = Set<Text>()
+  if depth == 0 { return parents }
+
+  for _, above in @ancestors[depth - 1] {
+    invariant every name in parents { @is_parent(depth, name) }
+
+    parents.add(above[0])
+  }
+
+  parents
 }
 
 fn Hierarchy.check_path(self, start: Size, path: [Text]) fails Problem {
@@ -250,6 +294,51 @@ internal spec fn Hierarchy.has_name(self, depth: Int, name: Str) -> Bool {
 internal spec fn Hierarchy.has_path(self, start: Int, path: [Text]) -> Bool {
   start + path.size == @tiers.size
     and every at, name in path { @above(start + at, name) == path[at + 1..] }
+}
+
+// Whether a name is known at a depth, and has no name beneath it.
+spec fn Hierarchy.is_leaf(self, depth: Int, name: Str) -> Bool {
+  @above(depth, name) is not none and not @is_parent(depth, name)
+}
+
+spec fn Hierarchy.is_parent(self, depth: Int, name: Str) -> Bool {
+  any child: Text {
+    @above(depth - 1, child) is some(groups) and groups.first() == name
+  }
+}
+
+// Whether a path is one that the hierarchy has, from a name with no name beneath it.
+spec fn Hierarchy.is_leaf_path(self, path: TierPath) -> Bool {
+  start = @tiers.size - path.names.size
+  @tiers.get(start) == path.tier and @has_path(start, path.names) and @is_leaf(start, path.names[0])
+}
+
+// Whether these are the paths of just the names that have no name beneath them.
+internal spec fn Hierarchy.are_its_paths(self, paths: [TierPath]) -> Bool {
+  (every path in paths { @is_leaf_path(path) })
+    and every depth in 0..@tiers.size { @lists_leaves(paths, depth) }
+}
+
+spec fn Hierarchy.lists_leaves(self, paths: [TierPath], depth: Int) -> Bool {
+  every name: Text {
+    if @is_leaf(depth, name) { has_path_from(paths, @tiers[depth], name) }
+  }
+}
+
+spec fn has_path_from(paths: [TierPath], tier: Str, name: Str) -> Bool {
+  any path in paths { path.tier == tier and path.names.first() == name }
+}
+
+// Whether longer paths come first, and those of one size are in the strict order of their first
+// names.
+spec fn is_in_listing_order(paths: [TierPath]) -> Bool {
+  every j in 0..paths.size {
+    every i in 0..j {
+      earlier = paths[i].names
+      later = paths[j].names
+      earlier.size > later.size or (earlier.size == later.size > 0 and earlier[0] < later[0])
+    }
+  }
 }
 
 // Whether a path has a name for a tier and each wider one, and moves none to another group.
