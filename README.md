@@ -196,8 +196,9 @@ With a million observations and four levels, bench/main.stet took about 10 µs f
 - If you listed a hierarchy's names, none is ever accepted with a name that you didn't list or add.
 - One that's accepted is met by every key beneath it, at each such level that the search gets to, in whatever order you gave its labels. No other key meets it.
 
-**Paths**
+**Paths and rebuilding**
 - `paths()` has one path for each name that has no name beneath it, and no others, in the order given above. Each has the name's own tier and groups.
+- Rebuilding either kind of table as shown above is never refused, and gives one with the same levels, hierarchies, stops, and observations or entries. It gives the same answers as the first, misses included, and accepts and refuses the same calls.
 
 **Changes**
 - A hierarchy or a ladder holds what you declared and nothing more. It's refused exactly when it breaks a rule, and so is a path or an observation.
@@ -205,10 +206,11 @@ With a million observations and four levels, bench/main.stet took about 10 µs f
 - A refused call leaves a table as it was.
 - No call that makes, changes, lists or searches a hierarchy, a ladder or a table panics, unless memory runs out. In particular, a removal always finds its observation in each total.
 
-src/laws.stet has the rules that span several calls, and src/proofs/ has the lemmas.
+src/laws.stet and src/rebuild.stet have the rules that span several calls, and src/proofs/ has the lemmas.
 
 ### Where the proofs stop
-- The claims on `Entries` are proved for values of Int. That a stop or an entry is met is proved for values of Text.
+- The claims on `Entries` are proved for values of Int. That a stop or an entry is met, or is refused for a name that you didn't list, is proved for values of Text.
+- Rebuilding is proved of src/rebuild.stet, which takes the same steps as the example above. Writing the data out and reading it back is up to you.
 - Those on `remove_where` are proved for a test that picks any set of observations. A test of yours can still panic by itself.
 - A `Total` that you build yourself is checked at run time. Building it panics if its count is under 1, or if that many Ints couldn't have its sum.
 

@@ -1,10 +1,12 @@
 // A table of fixed entries, each of which the caller puts at one scope.
 
+part proofs/entries
+
 import ./answer { Answer }
-import ./ladder { Ladder, Level }
+import ./ladder { Ladder, Level, equal_ladders_agree }
 import ./problem { Problem }
 import ./scope { Scope }
-import ./search { Verdict, climb, is_first_that_decides }
+import ./search { Verdict, climb, has_one_answer, is_first_that_decides }
 import ./window { Window }
 
 // Its age is counted from `at`.
@@ -14,6 +16,7 @@ pub type Entries<V: Owned + Copy> {
   pub readonly ladder: Ladder,
   pub readonly entries: Map<Scope, Entry<V>>,
 }
+  claim every scope, _ in @entries { @ladder.can_hold(scope) }
   claim every pub method {
     if fails { identical(self, old self) }
   }

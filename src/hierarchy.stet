@@ -1,5 +1,7 @@
 // How one part of a key generalizes, as from a town to its region and then to its country.
 
+part proofs/hierarchy
+
 import ./problem { Problem, WrongSize }
 
 // A hierarchy only grows, and a name never moves to another group. Totals depend on that, since
@@ -213,7 +215,11 @@ internal fn Hierarchy.depth_of(self, tier: Str) -> Size? {
 }
 
 // With only one tier there's nothing to declare about a name, so none have to be listed.
-internal fn Hierarchy.is_open(self) -> Bool { @tiers.size == 1 and @ancestors[0].is_empty() }
+internal fn Hierarchy.is_open(self) -> Bool {
+  claim result == (@tiers.size == 1 and every name: Text { @above(0, name) is none })
+
+  @tiers.size == 1 and @ancestors[0].is_empty()
+}
 
 internal fn Hierarchy.knows(self, depth: Size, name: Str) -> Bool {
   @is_open() or @ancestors[depth].has(name)
@@ -378,24 +384,5 @@ spec fn Hierarchy.only_adds(self, before: Hierarchy, path: [Text]) -> Bool {
         @above(depth, name) == before.above(depth, name)
       }
     }
-  }
-}
-
-// Adding a path to equal hierarchies leaves them equal.
-internal proof fn has_one_result(
-  a_before: Hierarchy,
-  b_before: Hierarchy,
-  a: Hierarchy,
-  b: Hierarchy,
-  path: [Text],
-) {
-  require a_before == b_before, a.is_with_path(a_before, path), b.is_with_path(b_before, path)
-  claim a == b
-
-  prove a_before.is_open() == b_before.is_open()
-  prove every depth in 0..a.tiers.size {
-    every name: Text { a.above(depth, name) == b.above(depth, name) }
-  } by {
-    cases a_before.is_open()
   }
 }

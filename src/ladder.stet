@@ -30,9 +30,10 @@ pub type Ladder {
   // Each stop has a note that says why it's there.
   pub readonly stops: Map<Scope, Text> = Map(),
 }
-  claim names_each_tier_once(@hierarchies)
+  claim is_sensible(@hierarchies, @levels)
   claim @kept.size == @levels.size
     and every at, level in @levels { are_positions_of(@hierarchies, @kept[at], level.keeps) }
+  claim every scope, _ in @stops { @can_hold(scope) }
 
 // A key at one level. It has no scope there if the level keeps a part whose name is unknown.
 internal type Widened = scope(Scope) | unknown(Label)
@@ -343,6 +344,11 @@ internal spec fn Ladder.accepts_scope(self, scope: Scope) -> Bool {
         and @hierarchies[position.part].has_name(position.depth, label.name)
     }
   }
+}
+
+// Whether a scope is one that's accepted, in the form in which its stop or its entry is kept.
+internal spec fn Ladder.can_hold(self, scope: Scope) -> Bool {
+  @accepts_scope(scope) and @is_in_key_order(scope)
 }
 
 // Whether a scope has the same labels as one that was given, in the order of the key's parts.

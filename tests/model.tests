@@ -4,7 +4,7 @@
 
 import widen { Answer, Entries, Entry, Found, Hierarchy, Ladder, Level, Miss, Observation }
 import widen { Label, Problem, Reason, Scope, Stop, TierPath, Total, Totals }
-import ./rebuilding { rebuild_entries, rebuild_totals }
+import /src/rebuild { rebuild_entries, rebuild_totals }
 
 // Every tier uses the same three names, so that one could be confused with another.
 type Name = a | b | c

@@ -1,7 +1,7 @@
 // A program saves or rebuilds a table from what it can read of it.
 
 import widen { Entries, Entry, Hierarchy, Ladder, Level, Observation, Scope, Totals }
-import ./rebuilding { rebuild_totals }
+import /src/rebuild { rebuild_totals }
 
 fn ladder_with_hull_in(region: Text) -> Ladder {
   places = Hierarchy(["town", "region"], [["Hull", region], ["York", "North"], ["Ely", "East"]])

@@ -1,7 +1,7 @@
 // A hierarchy with one tier keeps to its names if it was made with any, and otherwise takes all.
 
 import widen { Entries, Entry, Hierarchy, Label, Ladder, Level, Observation, Reason, Scope, Totals }
-import ./rebuilding { rebuild_totals }
+import /src/rebuild { rebuild_totals }
 
 const now = Moment.epoch()
 

@@ -132,6 +132,33 @@ internal proof fn same_stop_set(
   }
 }
 
+internal proof fn equal_hierarchies_suit(ladder: Ladder, hierarchies: [Hierarchy]) {
+  require hierarchies == ladder.hierarchies
+  claim is_sensible(hierarchies, ladder.levels)
+}
+
+// A ladder has nothing but what can be read of it.
+internal proof fn declared_alike(a: Ladder, b: Ladder) {
+  require a.hierarchies == b.hierarchies, a.levels == b.levels, a.stops == b.stops
+  claim a == b
+
+  prove every level in 0..a.levels.size { a.kept[level] == b.kept[level] } by {
+    positions_agree(a.hierarchies, a.kept[level], b.kept[level], a.levels[level].keeps)
+  }
+}
+
+// A scope that's read from one ladder is accepted by another like it, and kept just as it is.
+internal proof fn held_as_given(a: Ladder, b: Ladder, scope: Scope) {
+  require a.hierarchies == b.hierarchies, a.levels == b.levels, a.can_hold(scope)
+  claim b.accepts_scope(scope)
+  claim every other: Scope { b.is_form_of(other, scope) == (other == scope) }
+
+  prove b.accepts_scope(scope)
+  prove b.is_form_of(scope, scope)
+
+  has_one_form(b, scope, scope)
+}
+
 proof fn met_in_its_form(ladder: Ladder, given: Scope, scope: Scope) {
   require ladder.is_form_of(scope, given), given.labels.all_distinct(label => label.tier)
   claim every key: List<Text> {

@@ -1,0 +1,100 @@
+// The lemmas about hierarchies.
+
+part of hierarchy
+
+// Adding a path to equal hierarchies leaves them equal.
+internal proof fn has_one_result(
+  a_before: Hierarchy,
+  b_before: Hierarchy,
+  a: Hierarchy,
+  b: Hierarchy,
+  path: [Text],
+) {
+  require a_before == b_before, a.is_with_path(a_before, path), b.is_with_path(b_before, path)
+  claim a == b
+
+  prove a_before.is_open() == b_before.is_open()
+  prove every depth in 0..a.tiers.size {
+    every name: Text { a.above(depth, name) == b.above(depth, name) }
+  } by {
+    cases a_before.is_open()
+  }
+}
+
+// Whether each name that this hierarchy has is in another, with the same groups.
+internal spec fn Hierarchy.is_part_of(self, whole: Hierarchy) -> Bool {
+  @tiers == whole.tiers and every depth in 0..@tiers.size {
+    every name: Text {
+      if @above(depth, name) is some(groups) { whole.above(depth, name) == groups }
+    }
+  }
+}
+
+// The listed paths that start at the narrowest tier can be given to `Hierarchy.new`.
+internal proof fn full_paths_agree(whole: Hierarchy, paths: [TierPath], full: [List<Text>]) {
+  require whole.are_its_paths(paths)
+  require full == paths.filter(path => path.tier == whole.tiers[0]).map(path => path.names)
+  claim every path in full { whole.has_path(0, path) }
+  claim every path in paths {
+    if path.tier == whole.tiers[0] { full.has(path.names) }
+  }
+
+  claim agree(whole.tiers, full)
+  claim whole.is_open() == (whole.tiers.size == 1 and full.is_empty())
+
+  prove every path in paths {
+    if path.tier == whole.tiers[0] { whole.has_path(0, path.names) }
+  }
+
+  prove whole.lists_leaves(paths, 0)
+  prove every name: Text {
+    if whole.above(0, name) is not none { whole.is_leaf(0, name) and paths.size > 0 }
+  }
+}
+
+internal proof fn makes_a_part(whole: Hierarchy, full: [List<Text>], piece: Hierarchy) {
+  require piece.tiers == whole.tiers
+  require every path in full { whole.has_path(0, path) and piece.has_path(0, path) }
+  require every depth in 0..piece.tiers.size {
+    every name: Text {
+      if piece.above(depth, name) is not none {
+        any path in full { path.get(depth) == name }
+      }
+    }
+  }
+
+  claim piece.is_part_of(whole)
+}
+
+// A part of a hierarchy that has all of its listed paths is the whole of it.
+internal proof fn paths_hold_every_name(whole: Hierarchy, paths: [TierPath], piece: Hierarchy) {
+  require whole.are_its_paths(paths), piece.is_part_of(whole)
+  require every path in paths {
+    piece.has_path(whole.tiers.size - path.names.size, path.names)
+  }
+
+  claim piece == whole
+
+  prove every depth in 0..whole.tiers.size {
+    every name: Text { piece.above(depth, name) == whole.above(depth, name) }
+  } by {
+    leaves_hold_a_tier(whole, piece, depth)
+  }
+}
+
+proof fn leaves_hold_a_tier(whole: Hierarchy, piece: Hierarchy, depth: Int) {
+  require piece.is_part_of(whole), 0 <= depth < whole.tiers.size
+  require every at in 0..whole.tiers.size {
+    every name: Text {
+      if whole.is_leaf(at, name) { piece.above(at, name) is not none }
+    }
+  }
+
+  claim every name: Text {
+    if whole.above(depth, name) is not none { piece.above(depth, name) is not none }
+  }
+
+  decreases depth
+
+  if depth > 0 { leaves_hold_a_tier(whole, piece, depth - 1) }
+}
