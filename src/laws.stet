@@ -4,7 +4,8 @@
 import ./answer { Answer }
 import ./entries { Entries, Entry }
 import ./hierarchy { Hierarchy }
-import ./ladder { Ladder, equal_ladders_accept, met_in_any_form, same_path_added, same_stop_set }
+import ./ladder { Ladder, equal_ladders_accept, met_in_any_form, refuses_an_unknown_name }
+import ./ladder { same_path_added, same_stop_set }
 import ./scope { Label, Scope }
 import ./total { Total }
 import ./totals { Observation, Totals, history_is_ignored }
@@ -149,7 +150,7 @@ pub fn refuses_another_name(
     apply(edit totals, change)
   }
 
-  prove not totals.ladder.accepts_scope(scope)
+  proof refuses_an_unknown_name(totals.ladder, part, depth, label, scope)
   var entries = Entries<Text>.new(totals.ladder), refusals = 0
   totals.stop(scope, note) catch _ { refusals += 1 }
   entries.stop(scope, note) catch _ { refusals += 1 }

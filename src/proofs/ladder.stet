@@ -19,6 +19,20 @@ pub proof fn a_reached_scope_is_accepted(ladder: Ladder, key: [Text], level: Siz
   claim ladder.accepts_scope(scope)
 }
 
+internal proof fn refuses_an_unknown_name(
+  ladder: Ladder,
+  part: Size,
+  depth: Size,
+  label: Label,
+  scope: Scope,
+) {
+  require is_at(ladder.hierarchies, Position { part, depth }, label.tier), scope.labels.has(label)
+  require not ladder.hierarchies[part].has_name(depth, label.name)
+  claim not ladder.accepts_scope(scope)
+
+  a_tier_has_one_position(ladder.hierarchies)
+}
+
 internal proof fn met_in_any_form(ladder: Ladder, given: Scope, key: [Text]) {
   claim every level in 0..ladder.levels.size {
     every scope: Scope {
