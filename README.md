@@ -219,6 +219,6 @@ src/laws.stet and src/rebuild.stet have the rules that span several calls, and s
 - That `mean` rounds half to even if you name no way.
 - That `float_mean` lies between the least value and the greatest.
 - That the examples on this page print what's shown (test/readme.sh).
-- That a scope of 300,000 observations works (test/large.stet). Speed and memory are only measured, by hand.
+- That a scope of 300,000 observations works (test/large.stet), and so does rebuilding a table with 200,000 names (test/many_names.stet). Speed and memory are only measured, by hand.
 
 Both tables are compared with a slow model (tests/model.tests), on generated ladders of up to three hierarchies with up to four tiers each, as observations, entries, stops and names change, and as the tables are rebuilt.
