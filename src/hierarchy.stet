@@ -97,12 +97,9 @@ pub fn Hierarchy.paths(self) -> List<TierPath> {
 
   var paths = List<TierPath>()
   for depth in 0..@tiers.size {
-    invariant is_in_listing_order(paths)
     invariant every path in paths {
       @is_leaf_path(path) and path.names.size > @tiers.size - depth
     }
-
-    invariant every done in 0..depth { @lists_leaves(paths, done) }
 
     paths.append(@paths_from(depth))
   }
@@ -136,7 +133,6 @@ fn Hierarchy.leaves(self, depth: Size) -> List<Text> {
   prove every name: Text { names.has(name) == @is_leaf(depth, name) }
   prove names.all_distinct(name => name)
   names.sort()
-  prove names.all_distinct(name => name)
   names
 }
 

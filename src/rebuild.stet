@@ -19,6 +19,7 @@ fn rebuild_hierarchy(first: Hierarchy) -> Hierarchy {
   var hierarchy = Hierarchy(tiers, full)
   proof makes_a_part(first, full, hierarchy)
   for at, path in paths {
+    // Every name so far has the groups that it had in the first, so no path can be refused.
     invariant hierarchy.is_part_of(first) and hierarchy.is_open() == first.is_open()
     invariant every i, each in paths {
       if i < at or each.tier == tiers[0] {

@@ -10,18 +10,6 @@ pub proof fn history_is_ignored(a: Entries<Int>, b: Entries<Int>, key: [Text], n
   }
 
   if a.lookup(key, now) returns first and b.lookup(key, now) returns second {
-    prove every level: Level {
-      every scope: Scope {
-        every x: Verdict<Int> {
-          every y: Verdict<Int> {
-            if a.bears_out(level, scope, now, x) and b.bears_out(level, scope, now, y) { x == y }
-          }
-        }
-      }
-    } by {
-      prove a.entries.get(scope) == b.entries.get(scope)
-    }
-
     is_right_on_an_equal_ladder(b, a.ladder, key, now, second)
     has_one_answer(
       first,

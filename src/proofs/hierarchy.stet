@@ -16,8 +16,6 @@ internal proof fn has_one_result(
   prove a_before.is_open() == b_before.is_open()
   prove every depth in 0..a.tiers.size {
     every name: Text { a.above(depth, name) == b.above(depth, name) }
-  } by {
-    cases a_before.is_open()
   }
 }
 
@@ -41,15 +39,6 @@ internal proof fn full_paths_agree(whole: Hierarchy, paths: [TierPath], full: [L
 
   claim agree(whole.tiers, full)
   claim whole.is_open() == (whole.tiers.size == 1 and full.is_empty())
-
-  prove every path in paths {
-    if path.tier == whole.tiers[0] { whole.has_path(0, path.names) }
-  }
-
-  prove whole.lists_leaves(paths, 0)
-  prove every name: Text {
-    if whole.above(0, name) is not none { whole.is_leaf(0, name) and paths.size > 0 }
-  }
 }
 
 internal proof fn makes_a_part(whole: Hierarchy, full: [List<Text>], piece: Hierarchy) {

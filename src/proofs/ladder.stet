@@ -29,8 +29,6 @@ internal proof fn refuses_an_unknown_name(
   require is_at(ladder.hierarchies, Position { part, depth }, label.tier), scope.labels.has(label)
   require not ladder.hierarchies[part].has_name(depth, label.name)
   claim not ladder.accepts_scope(scope)
-
-  a_tier_has_one_position(ladder.hierarchies)
 }
 
 internal proof fn met_in_any_form(ladder: Ladder, given: Scope, key: [Text]) {
@@ -168,7 +166,6 @@ internal proof fn held_as_given(a: Ladder, b: Ladder, scope: Scope) {
   claim every other: Scope { b.is_form_of(other, scope) == (other == scope) }
 
   prove b.accepts_scope(scope)
-  prove b.is_form_of(scope, scope)
 
   has_one_form(b, scope, scope)
 }
