@@ -202,6 +202,7 @@ With a million observations and four levels, bench/main.stet took about 10 µs f
 
 **Changes**
 - A hierarchy or a ladder holds what you declared and nothing more. It's refused exactly when it breaks a rule, and so is a path or an observation.
+- A hierarchy is open exactly when it's made with one tier and no paths. `add_path` never opens or closes one, and leaves an open one as it was.
 - Each call that changes a table changes just the observations, entry, stop or path that it names. `get`, `put`, `remove` and `lift_stop` return what was there.
 - A refused call leaves a table as it was.
 - No call that makes, changes, lists or searches a hierarchy, a ladder or a table panics, unless memory runs out. In particular, a removal always finds its observation in each total.
@@ -221,4 +222,4 @@ src/laws.stet and src/rebuild.stet have the rules that span several calls, and s
 - That the examples on this page print what's shown (test/readme.sh).
 - That a scope of 300,000 observations works (test/large.stet), and so does rebuilding a table with 200,000 names (test/many_names.stet). Speed and memory are only measured, by hand.
 
-Both tables are compared with a slow model (tests/model.tests), on generated ladders of up to three hierarchies with up to four tiers each, as observations, entries, stops and names change, and as the tables are rebuilt.
+Both tables are compared with a slow model (tests/model.tests), on generated ladders of up to three hierarchies with up to four tiers each, open ones included, as observations, entries, stops and names change, and as the tables are rebuilt.
