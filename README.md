@@ -211,8 +211,8 @@ src/laws.stet and src/rebuild.stet have the rules that span several calls, and s
 
 ### Where the proofs stop
 - The claims on `Entries` are proved for values of Int. That a stop or an entry is met, or is refused for a name that you didn't list, is proved for values of Text.
-- Rebuilding is proved of src/rebuild.stet, which takes the same steps as the example above. Writing the data out and reading it back is up to you.
 - Those on `remove_where` are proved for a test that picks any set of observations. A test of yours can still panic by itself.
+- Rebuilding is proved of src/rebuild.stet, which takes the same steps as the example above. Writing the data out and reading it back is up to you.
 - A `Total` that you build yourself is checked at run time. Building it panics if its count is under 1, or if that many Ints couldn't have its sum.
 
 ## What's only tested
