@@ -13,9 +13,11 @@ There are none.
 7. A stop or an entry that was accepted is met by the keys beneath it, and by no others.
 8. If I listed a hierarchy's names, no stop or entry with another name is ever accepted for it.
 9. A table that I rebuild from only what I can read of it gives the same answers as the first, and accepts and refuses the same calls.
+10. If fewer than half of the sources at the answering level are bad, then whatever and however much they report, the median lies between the least and the greatest fresh value that the others reported in that scope.
+11. Both kinds of lookup of observations always end at the same level, with the same misses.
 
 ## Other rules
-- Only the observations within a level's age limit count there, toward both its value and its sources.
+- Only the observations within a level's age limit count there, toward its value, its sources and its spread.
 - Data that's dated after the lookup doesn't count until its time comes.
 - Something that's exactly `max_age` old is still fresh.
 - A level with no `min_sources` still needs a fixed entry or one fresh observation.
@@ -31,3 +33,8 @@ There are none.
 - No two tiers can have the same name, even in different hierarchies. A name can be used in several tiers.
 - Names, sources and ids are compared exactly, so "Ann" and "ann" are two sources.
 - A mean is over observations, so a source that reports more has more weight. It rounds half to even unless it's told otherwise.
+- In a lookup by vote, each source has one vote at a level, which is the middle of its fresh values in that scope. The median is the middle of the votes. The middle of an even number is the lower of the two, and equal values each count.
+- The low and the high are the least and the greatest vote once a quarter, rounded down, is set aside at each end.
+- A vote that's set aside is still listed, counts toward `min_sources`, and can have the newest observation. Votes are listed by value, and then by the bytes of their source.
+- A level with a limit on spread misses if its high minus its low is more than that percentage of its median, whatever the median's sign. Exactly the limit passes. That reason is only given if no other applies, and never for a fixed entry.
+- A limit on spread can be 0 or over 100. A ladder with a negative one is refused, even if it's for fixed entries.
