@@ -7,6 +7,7 @@ import ./src/answer
 import ./src/entries
 import ./src/hierarchy
 import ./src/ladder
+import ./src/poll
 import ./src/problem
 import ./src/scope
 import ./src/total
@@ -28,6 +29,8 @@ pub type Entry<V> = entries.Entry<V>
 pub type Totals = totals.Totals
 pub type Observation = totals.Observation
 pub type Total = total.Total
+pub type Poll = poll.Poll
+pub type Vote = poll.Vote
 
 // What a lookup returns.
 pub type Answer<V> = answer.Answer<V>

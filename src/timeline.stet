@@ -1,7 +1,7 @@
 // The observations in one scope, kept so that any span of time can be totaled quickly.
 //
 // They're in order of time, then source and then value, in blocks that each keep their own totals.
-// A query only opens the two blocks at the ends of its window, and an edit only moves the readings
+// A total only opens the two blocks at the ends of its window, and an edit only moves the readings
 // of one block.
 
 import ./total { Total }
@@ -172,6 +172,20 @@ internal fn Timeline.count_sources(self, window: Window, enough: Size) -> Size {
   }
 
   seen.size
+}
+
+// Returns the values that each source has in a window. Unlike a total, this visits every reading
+// there.
+internal fn Timeline.values_by_source(self, window: Window) -> Map<Text, List<Int>> {
+  var values = Map<Text, List<Int>>()
+  for block in @blocks {
+    if not block.overlaps(window) { continue }
+    for reading in block.readings {
+      if window.has(reading.at) { values.get_or_insert(reading.source, []).push(reading.value) }
+    }
+  }
+
+  values
 }
 
 // Returns the time of the newest reading that isn't after now.

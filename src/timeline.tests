@@ -19,6 +19,13 @@ fn expect_same(timeline: Timeline, model: [Reading]) {
         == if inside.is_empty() { none } else { Total { count: inside.size, sum } }
 
       sources = Set.of(inside.map(reading => reading.source)).size
+      values = timeline.values_by_source(window)
+      expect values.size == sources
+      for source, listed in values {
+        expect listed.sorted()
+          == inside.filter(each => each.source == source).map(each => each.value).sorted()
+      }
+
       for enough in 0..=4 {
         expect timeline.count_sources(window, enough) == min(sources, enough)
       }

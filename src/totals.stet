@@ -4,6 +4,7 @@ part proofs/totals
 
 import ./answer { Answer }
 import ./ladder { Ladder, Level, equal_ladders_agree }
+import ./poll { Poll }
 import ./problem { Problem }
 import ./scope { Scope }
 import ./search { Verdict, climb, has_one_answer, is_first_that_decides }
@@ -212,6 +213,17 @@ pub fn Totals.lookup(self, key: [Text], now: Moment) -> Answer<Total> fails Prob
   answer
 }
 
+// Ends where `lookup` does, with the same misses, but gives each source there one vote.
+pub fn Totals.lookup_by_vote(self, key: [Text], now: Moment) -> Answer<Poll> fails Problem {
+  @ladder.check_key(key)
+  climb(@ladder, key, (level, scope) => @judge_by_vote(level, scope, now))
+}
+
+fn Totals.judge_by_vote(self, level: Level, scope: Scope, now: Moment) -> Verdict<Poll> {
+  if @judge(level, scope, now) is :falls_short(reason) { return :falls_short(reason) }
+  :qualifies(@poll(scope, Window { now, max_age: level.max_age }))
+}
+
 fn Totals.judge(self, level: Level, scope: Scope, now: Moment) -> Verdict<Total> {
   claim never panics
   claim @bears_out(level, scope, now, result)
@@ -230,6 +242,13 @@ fn Totals.judge(self, level: Level, scope: Scope, now: Moment) -> Verdict<Total>
   }
 
   :qualifies(total)
+}
+
+// The scope has to have an observation in the window.
+fn Totals.poll(self, scope: Scope, window: Window) -> Poll {
+  timeline = @timelines[scope]
+  newest = timeline.latest(window.now) else panic("the window has an observation")
+  Poll.of(timeline.values_by_source(window), newest)
 }
 
 fn Observation.reading(self) -> Reading { Reading { at: @at, source: @source, value: @value } }

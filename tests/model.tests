@@ -3,12 +3,12 @@
 // which it climbs one parent at a time.
 
 import widen { Answer, Entries, Entry, Found, Hierarchy, Ladder, Level, Miss, Observation }
-import widen { Label, Problem, Reason, Scope, Stop, TierPath, Total, Totals }
+import widen { Label, Poll, Problem, Reason, Scope, Stop, TierPath, Total, Totals, Vote }
 import /src/rebuild { rebuild_entries, rebuild_totals }
 
 // Every tier uses the same three names, so that one could be confused with another.
 type Name = a | b | c
-type Source = ann | bo | cy
+type Source = ann | bo | cy | di | ed  // These are in the order of their bytes.
 type Small = Int where 0 <= it <= 3
 
 // There are up to three hierarchies of up to four tiers. Any spare items of an array are ignored.
@@ -157,6 +157,34 @@ fn Model.every_key(self) -> List<Key> {
 
 // An observation, or a fixed entry.
 data Fact { on: Int, sources: List<Source>, value: Int }
+
+// Takes the least and the greatest away until one or two are left.
+fn middle(values: [Int]) -> Int {
+  var left = values.sorted()
+  while left.size > 2 { left = copy left[1..left.size - 1] }
+  left[0]
+}
+
+fn poll_of(facts: [Fact]) -> Poll {
+  var votes = List<Vote>()
+  for source in Source.all {
+    values = facts.filter(fact => fact.sources.has(source)).map(fact => fact.value)
+    if values.is_empty() { continue }
+
+    vote = Vote { source: source.name, value: middle(values), count: values.size }
+    votes.insert(votes.count(earlier => earlier.value <= vote.value), vote)
+  }
+
+  all = votes.map(vote => vote.value)
+  left = all[all.size / 4..all.size - all.size / 4]
+  Poll {
+    median: middle(all),
+    low: left.min() else panic("a vote is left"),
+    high: left.max() else panic("a vote is left"),
+    newest: day(facts.map(fact => fact.on).max() else panic("there's a fact")),
+    votes,
+  }
+}
 
 fn Model.answer<V: Owned>(
   self,
@@ -346,14 +374,25 @@ fn World.add_path(edit self, part: Int, depth: Int, names: Path, is_fitted: Bool
   }
 }
 
+fn World.observed_in(self, rung: Rung, scope: Scope) -> List<Fact> {
+  @sightings.values()
+    .filter(each => @model.scope(rung, each.key) == scope)
+    .map(each => Fact { on: each.on, sources: [each.source], value: each.value })
+}
+
 fn World.expect_same_answers(self, key: Key, today: Int) {
   expect @totals.lookup(@model.names(key), day(today)) == @model.answer(
     key,
     today,
-    (rung, scope) => @sightings.values()
-      .filter(each => @model.scope(rung, each.key) == scope)
-      .map(each => Fact { on: each.on, sources: [each.source], value: each.value }),
+    (rung, scope) => @observed_in(rung, scope),
     facts => Total { count: facts.size, sum: facts.sum(fact => i128(fact.value)) },
+  )
+
+  expect @totals.lookup_by_vote(@model.names(key), day(today)) == @model.answer(
+    key,
+    today,
+    (rung, scope) => @observed_in(rung, scope),
+    facts => poll_of(facts),
   )
 
   expect @entries.lookup(@model.names(key), day(today)) == @model.answer(
