@@ -24,6 +24,7 @@ pub type Reason =
   | in_future               // All that's there is dated after the lookup.
   | too_old(age: Duration)  // This is the age of the newest that's there.
   | too_few_sources(found: Size, needed: Size)
+  | too_much_spread(low: Int, median: Int, high: Int, limit: Int)  // The limit is a percentage.
 
 Reason is Shown {
   fn text(self) -> Text {
@@ -34,6 +35,8 @@ Reason is Shown {
       :too_old(age) => "too old, at {age_text(age)}"
       :too_few_sources(found, needed) =>
         "{found.with_noun("source", "sources")}, and needs {needed}"
+      :too_much_spread(low, median, high, limit) =>
+        "spread from {low} to {high}, which is over {limit}% of the median {median}"
     }
   }
 }

@@ -143,6 +143,6 @@ spec fn Entries.bears_out(
     :falls_short(:too_old(age)) => not is_fresh and entry.at <= now and age == now - entry.at
     :falls_short(:too_few_sources(found, needed)) =>
       is_fresh and found == entry.sources.size and needed == level.min_sources and found < needed
-    :falls_short(:no_entry | :unknown_name(_)) => false
+    :falls_short(:no_entry | :unknown_name(_) | :too_much_spread(_, _, _, _)) => false
   }
 }

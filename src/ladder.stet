@@ -15,6 +15,10 @@ pub data Level {
 
   // The greatest age that still counts as fresh. With none, any age does.
   max_age: Duration? = none,
+
+  // How far apart the low and the high vote may be, as a percentage of the median. With none, any
+  // spread passes, and so does a fixed entry, which has no votes.
+  max_spread: Int? = none,
 }
 
 // Where a tier is: which part of the key it belongs to, and how far up that part's hierarchy.
@@ -52,6 +56,9 @@ pub fn Ladder.new(take hierarchies: List<Hierarchy>, take levels: List<Level>) -
 
   if levels.is_empty() { fail :no_levels }
   if levels.any(level => level.max_age is some(age) and age < 0s) { fail :negative_max_age }
+  if levels.any(level => level.max_spread is some(limit) and limit < 0) {
+    fail :negative_max_spread
+  }
 
   // Levels name a tier without its hierarchy, so a name can only be used once among them all.
   tiers = hierarchies.flat_map(hierarchy => hierarchy.tiers)
@@ -262,7 +269,9 @@ spec fn can_keep(hierarchies: [Hierarchy], tiers: [Text]) -> Bool {
 
 spec fn is_sensible(hierarchies: [Hierarchy], levels: [Level]) -> Bool {
   levels.size > 0 and names_each_tier_once(hierarchies) and every level in levels {
-    can_keep(hierarchies, level.keeps) and (level.max_age is not some(age) or age >= 0s)
+    can_keep(hierarchies, level.keeps)
+      and (level.max_age is not some(age) or age >= 0s)
+      and (level.max_spread is not some(limit) or limit >= 0)
   }
 }
 

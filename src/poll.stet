@@ -1,5 +1,7 @@
 // What the sources in a scope say when each of them has one vote.
 
+import ./answer { Reason }
+
 // The value is the middle of a source's fresh observations, and the count is how many there are.
 pub data Vote { source: Text, value: Int, count: Size }
 
@@ -30,6 +32,14 @@ internal fn Poll.of(values_by_source: Map<Text, List<Int>>, newest: Moment) -> P
     newest,
     votes,
   }
+}
+
+// Returns the reason for a miss if the spread is over a limit, which is a percentage of the median.
+internal fn Poll.spread_over(self, limit: Int) -> Reason? {
+  // An i128 has room for both products, so nothing has to be divided or rounded.
+  spread = i128(@high) - @low
+  allowed = i128(limit) * i128(@median).abs()
+  if spread * 100 > allowed { :too_much_spread(@low, @median, @high, limit) } else { none }
 }
 
 fn Vote.of(source: Str, values: [Int]) -> Vote {

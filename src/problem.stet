@@ -11,6 +11,7 @@ pub type Problem =
   | no_levels
   | part_kept_twice(Text)
   | negative_max_age
+  | negative_max_spread
   | wrong_key_size(WrongSize)
   | unknown_name(Label)
   | unreachable(Scope)
@@ -29,6 +30,7 @@ Problem is Shown {
       :no_levels => "a ladder needs at least one level"
       :part_kept_twice(tier) => "{tier} is kept along with another tier of the same part"
       :negative_max_age => "a level's max_age can't be negative"
+      :negative_max_spread => "a level's max_spread can't be negative"
       :wrong_key_size(size) => "the key needs {size.expected} parts, and has {size.given}"
       :unknown_name(label) => "{label} isn't in its hierarchy"
       :unreachable(scope) => "no level would look for {scope}"

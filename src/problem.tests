@@ -9,6 +9,7 @@ test message {
   :no_levels                              => "a ladder needs at least one level"
   :part_kept_twice("region")              => "region is kept along with another tier of the same part"
   :negative_max_age                       => "a level's max_age can't be negative"
+  :negative_max_spread                    => "a level's max_spread can't be negative"
   :wrong_key_size(WrongSize { expected: 2, given: 1 }) => "the key needs 2 parts, and has 1"
   :unknown_name(Label { tier: "town", name: "Hull" }) => "town Hull isn't in its hierarchy"
   :unreachable(Scope([("town", "York")])) => "no level would look for town York"

@@ -219,12 +219,33 @@ pub fn Totals.lookup_by_vote(self, key: [Text], now: Moment) -> Answer<Poll> fai
   climb(@ladder, key, (level, scope) => @judge_by_vote(level, scope, now))
 }
 
-fn Totals.judge_by_vote(self, level: Level, scope: Scope, now: Moment) -> Verdict<Poll> {
-  if @judge(level, scope, now) is :falls_short(reason) { return :falls_short(reason) }
-  :qualifies(@poll(scope, Window { now, max_age: level.max_age }))
+fn Totals.judge(self, level: Level, scope: Scope, now: Moment) -> Verdict<Total> {
+  claim never panics
+  claim @bears_out(level, scope, now, result)
+
+  // Votes take far longer to work out than a total, so only a level with a limit does that.
+  verdict = @judge_evidence(level, scope, now)
+  if verdict is :qualifies(_) and level.max_spread is some(limit) {
+    poll = @poll(scope, Window { now, max_age: level.max_age })
+    if poll.spread_over(limit) is some(reason) { return :falls_short(reason) }
+  }
+
+  verdict
 }
 
-fn Totals.judge(self, level: Level, scope: Scope, now: Moment) -> Verdict<Total> {
+fn Totals.judge_by_vote(self, level: Level, scope: Scope, now: Moment) -> Verdict<Poll> {
+  if @judge_evidence(level, scope, now) is :falls_short(reason) { return :falls_short(reason) }
+
+  poll = @poll(scope, Window { now, max_age: level.max_age })
+  if level.max_spread is some(limit) and poll.spread_over(limit) is some(reason) {
+    return :falls_short(reason)
+  }
+
+  :qualifies(poll)
+}
+
+// Judges a scope by all that a level asks for, except its limit on spread.
+fn Totals.judge_evidence(self, level: Level, scope: Scope, now: Moment) -> Verdict<Total> {
   claim never panics
   claim @bears_out(level, scope, now, result)
 
@@ -314,6 +335,7 @@ spec fn Totals.bears_out(
       and every sources: SpecSet<Text> {
         if @are_sources(sources, scope, window) { sources.size() == found }
       }
+    :falls_short(:too_much_spread(_, _, _, limit)) => level.max_spread == limit
     :falls_short(:unknown_name(_)) => false
   }
 }

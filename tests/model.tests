@@ -20,7 +20,13 @@ type Listed = both | one | neither
 data Part { top: Small, listed: Listed, above_a: [Name; 3], above_b: [Name; 3] }
 
 // A depth of none drops the part. The level lists its tiers in an order that `turn` chooses.
-data Rung { depths: [Small?; 3], turn: Small, min_sources: Small, max_days: Small? }
+data Rung {
+  depths: [Small?; 3],
+  turn: Small,
+  min_sources: Small,
+  max_days: Small?,
+  max_spread: u8?,
+}
 
 data Shape { part_count: Small, parts: [Part; 3], first: Rung, rest: List<Rung> }
 
@@ -66,6 +72,7 @@ fn start(shape: Shape) -> (Model, Ladder) {
     keeps: reordered(model.kept(rung).map(((part, depth)) => model.tiers[part][depth]), rung.turn),
     min_sources: rung.min_sources,
     max_age: rung.max_days.map(days => 24h * days),
+    max_spread: rung.max_spread.map(limit => Int(limit)),
   }))
 
   (model, ladder)
@@ -186,10 +193,19 @@ fn poll_of(facts: [Fact]) -> Poll {
   }
 }
 
+fn spread_miss(rung: Rung, facts: [Fact]) -> Reason? {
+  limit = try rung.max_spread
+  poll = poll_of(facts)
+  allowed = (i128(poll.median) * Int(limit) / 100).abs()
+  if poll.high <= poll.low + allowed { return none }
+  :too_much_spread(poll.low, poll.median, poll.high, limit)
+}
+
 fn Model.answer<V: Owned>(
   self,
   key: Key,
   today: Int,
+  has_votes: Bool,
   facts_in: fn(Rung, Scope) -> List<Fact>,
   value_of: fn([Fact]) -> V,
 ) -> Answer<V> {
@@ -209,6 +225,11 @@ fn Model.answer<V: Owned>(
     fresh = facts.filter(fact => rung.is_fresh(fact.on, today))
     sources = Source.all.count(source => fresh.any(fact => fact.sources.has(source)))
     if not fresh.is_empty() and sources >= rung.min_sources {
+      if has_votes and spread_miss(rung, fresh) is some(reason) {
+        misses.push(Miss { level, scope, reason })
+        continue
+      }
+
       return Answer { outcome: :found(Found { level, scope, value: value_of(fresh) }), misses }
     }
 
@@ -384,6 +405,7 @@ fn World.expect_same_answers(self, key: Key, today: Int) {
   expect @totals.lookup(@model.names(key), day(today)) == @model.answer(
     key,
     today,
+    has_votes: true,
     (rung, scope) => @observed_in(rung, scope),
     facts => Total { count: facts.size, sum: facts.sum(fact => i128(fact.value)) },
   )
@@ -391,6 +413,7 @@ fn World.expect_same_answers(self, key: Key, today: Int) {
   expect @totals.lookup_by_vote(@model.names(key), day(today)) == @model.answer(
     key,
     today,
+    has_votes: true,
     (rung, scope) => @observed_in(rung, scope),
     facts => poll_of(facts),
   )
@@ -398,6 +421,7 @@ fn World.expect_same_answers(self, key: Key, today: Int) {
   expect @entries.lookup(@model.names(key), day(today)) == @model.answer(
     key,
     today,
+    has_votes: false,
     (_, scope) => if @facts.get(scope) is some(fact) { [fact] } else { [] },
     fresh => fresh[0].value,
   )

@@ -1,15 +1,18 @@
-// Lookups by vote, for towns in the North.
+// Lookups by vote and limits on spread, for towns in the North.
 
-import widen { Hierarchy, Ladder, Level, Observation, Poll, Reason, Total, Totals, Vote }
+import widen { Entries, Entry, Hierarchy, Ladder, Level, Observation, Poll, Reason, Scope, Total }
+import widen { Totals, Vote }
+import /src/rebuild { rebuild_totals }
 
 const now = Moment.epoch()
 const day = 24h
 
-fn north() -> Ladder {
+// The limit is level 0's.
+fn north(max_spread: Int? = none) -> Ladder {
   Ladder(
     [Hierarchy(["town", "region"], [["Leeds", "North"], ["York", "North"]])],
     [
-      Level { keeps: ["town"], min_sources: 3, max_age: day * 7 },
+      Level { keeps: ["town"], min_sources: 3, max_age: day * 7, max_spread },
       Level { keeps: ["region"], min_sources: 3, max_age: day * 30 },
     ],
   )
@@ -25,8 +28,8 @@ fn report(edit table: Totals, source: Str, value: Int, town: Str = "Leeds", days
   })
 }
 
-fn reported(ann: Int, bo: Int, cy: Int) -> Totals {
-  var table = Totals(north())
+fn reported(ann: Int, bo: Int, cy: Int, max_spread: Int? = none) -> Totals {
+  var table = Totals(north(max_spread))
   report(edit table, "ann", ann)
   report(edit table, "bo", bo)
   report(edit table, "cy", cy)
@@ -50,6 +53,13 @@ fn reasons(table: Totals, town: Str = "Leeds") -> List<Reason> {
   misses = table.lookup_by_vote([town], now).misses
   expect misses == table.lookup([town], now).misses
   misses.map(miss => miss.reason)
+}
+
+// Returns the level at which both kinds of lookup are stopped.
+fn stopped_at(table: Totals) -> Int? {
+  :stopped(stop) = table.lookup_by_vote(["Leeds"], now).outcome else return none
+  expect table.lookup(["Leeds"], now).outcome == :stopped(stop)
+  stop.level
 }
 
 fn low_median_high(poll: Poll) -> (Int, Int, Int) { (poll.low, poll.median, poll.high) }
@@ -102,4 +112,77 @@ test "a vote that's set aside can have the newest observation" {
 test "a lookup by vote refuses a key of the wrong size" {
   expect Totals(north()).lookup_by_vote(["Leeds", "North"], now) fails :wrong_key_size(size)
     and (size.expected, size.given) == (1, 2)
+}
+
+test "a level misses for its spread until the wild value is put right" {
+  var table = reported(100, 110, 10500, max_spread: 20)
+  report(edit table, "di", 104, "York")
+  report(edit table, "ed", 120, "York")
+  expect reasons(table) == [:too_much_spread(100, 110, 10500, 20)]
+  expect low_median_high(poll_at(table, 1)) == (104, 110, 120) and poll_at(table, 1).votes.size == 5
+  expect total_at(table, 1) == Total { count: 5, sum: 10934 }
+
+  table.remove("cy 10500")
+  report(edit table, "cy", 105)
+  expect low_median_high(poll_at(table, 0)) == (100, 105, 110)
+}
+
+fn passes(low: Int, median: Int, high: Int, limit: Int) -> Bool {
+  table = reported(low, median, high, limit)
+  if reasons(table).is_empty() {
+    expect low_median_high(poll_at(table, 0)) == (low, median, high)
+    return true
+  }
+
+  expect reasons(table) == [:too_much_spread(low, median, high, limit)]
+  false
+}
+
+test "exactly the limit passes, whatever the median's sign" {
+  expect passes(90, 100, 110, 20) and passes(-110, -100, -90, 20) and passes(0, 0, 0, 20)
+  expect not passes(90, 100, 111, 20) and not passes(-111, -100, -90, 20)
+  expect not passes(0, 0, 1, 20)
+}
+
+test "a limit of 0 needs the low and the high to be equal" {
+  expect passes(1000, 1000, 1000, 0) and not passes(1000, 1000, 1001, 0)
+}
+
+test "the most extreme values and limits are compared exactly" {
+  (least, greatest) = (Int.min_value(), Int.max_value())
+  expect not passes(least, greatest, greatest, 200) and passes(least, greatest, greatest, 201)
+  expect not passes(least, least, greatest, 199) and passes(least, least, greatest, 200)
+  expect passes(least, least, greatest, greatest) and not passes(least, 0, greatest, greatest)
+  expect not passes(least, 200, greatest, greatest) and passes(least, 201, greatest, greatest)
+}
+
+test "a stop wins over a miss for spread, and so do too few sources" {
+  var table = reported(100, 110, 10500, max_spread: 20)
+  table.stop(Scope([("region", "North")]), "closed")
+  for same in [table, rebuild_totals(table)] {
+    expect stopped_at(same) == 1 and reasons(same) == [:too_much_spread(100, 110, 10500, 20)]
+  }
+
+  table.stop(Scope([("town", "Leeds")]), "flooded")
+  expect stopped_at(table) == 0 and reasons(table).is_empty()
+
+  table.lift_stop(Scope([("town", "Leeds")]))
+  table.remove("bo 110")
+  expect reasons(table) == [:too_few_sources(2, 3)]
+}
+
+test "a level can pass its limit while a wild value spoils its mean" {
+  var table = reported(100, 100, 100, max_spread: 0)
+  report(edit table, "di", 10100)
+  expect poll_at(table, 0).median == 100 and total_at(table, 0).mean() == 2600
+}
+
+test "a ladder with a negative limit is refused" { expect north(-1) fails :negative_max_spread }
+
+test "a limit never makes a fixed entry miss" {
+  var table = Entries<Int>.new(north(0))
+  entry = Entry { value: 100, at: now, sources: Set.of([Text("ann"), "bo", "cy"]) }
+  table.put(Scope([("town", "Leeds")]), entry)
+  expect table.lookup(["Leeds"], now).outcome is :found(found)
+    and (found.level, found.value) == (0, 100)
 }
