@@ -6,6 +6,7 @@ import widen { Hierarchy, Ladder, Level, Observation, Totals }
 const products = 10_000
 const towns = 1000
 const lookups = 2000
+const slow_lookups = 5
 const year = 24h * 365
 
 fn ladder(min_sources: Size) -> Ladder {
@@ -68,6 +69,32 @@ fn run(count: Int, sources: Int, min_sources: Size) {
   report("remove", table.remove_where(_ => true), start)
 }
 
+// A lookup that works out votes visits every fresh observation, so this puts them all in one scope.
+fn run_votes(count: Int, sources: Int) {
+  Console.print(
+    "{count} fresh observations in one scope, from {sources.with_noun("source", "sources")}"
+  )
+  var rng = random.new(1), table = Totals(Ladder([], [Level { keeps: [], max_spread: 200 }]))
+  now = Moment.epoch() + year
+  for id in 0..count {
+    table.add("{id}", Observation {
+      key: [],
+      value: rng.below(1000),
+      source: "s{id % sources}",
+      at: now - 1s * rng.below(year.seconds()),
+    })
+  }
+
+  var start = Clock.monotonic(), misses = 0
+  for _ in 0..slow_lookups { misses += table.lookup_by_vote([], now).misses.size }
+  report("lookup by vote, with {misses / slow_lookups} misses", slow_lookups, start)
+
+  start = Clock.monotonic()
+  misses = 0
+  for _ in 0..slow_lookups { misses += table.lookup([], now).misses.size }
+  report("lookup with a limit, with {misses / slow_lookups} misses", slow_lookups, start)
+}
+
 fn main() -> u8 {
   args = Env.args()
   count = if args.first() is some(arg) { arg.to_int() } else { 1_000_000 }
@@ -82,5 +109,7 @@ fn main() -> u8 {
   // it meets each of the other sources again in every block.
   run(n, 2, 3)
   run(n, 49, 50)
+
+  for sources in [1, 50, 50_000, n] { run_votes(n, sources) }
   0
 }
