@@ -36,7 +36,7 @@ demo/main.stet goes on to stops and removal.
 
 ## The pieces
 - A **Hierarchy** lists the tiers of one part of the key, narrowest first, and paths through them. A name has one parent, so two towns need different names. It knows just the names in those paths, and any that `add_path` adds. The exception is an *open* hierarchy, which is made with one tier and no paths, as in `Hierarchy(["shop"])`. That accepts any name, and always will, so `add_path` leaves it as it is.
-- A **Level** names the tiers that it keeps, and drops the other parts. It may ask for `min_sources` and a `max_age`. Levels are tried in order and numbered from 0. Two can keep the same tiers, to try this week and then this year.
+- A **Level** names the tiers that it keeps, and drops the other parts. It may ask for `min_sources`, a `max_age` and a [`max_spread`](#votes-and-a-limit-on-spread). Levels are tried in order and numbered from 0. Two can keep the same tiers, to try this week and then this year.
 - A **Scope** is what a key becomes at a level, such as `Scope([("category", "dairy"), ("region", "North")])`. Entries and stops are put at scopes.
 - A **Ladder** holds the hierarchies and levels, and you make one of two tables from it.
 
@@ -44,17 +44,18 @@ demo/main.stet goes on to stops and removal.
 |-|-|-|
 | `Totals` | `add(id, observation)` | Counts an observation at every level. An id that's in use is refused. |
 | | `remove(id)`, `remove_where(test)` | Takes observations out again. Old ones stay in memory until you do. |
+| | `lookup_by_vote(key, now)` | Ends where `lookup` does, but [gives each source one vote](#votes-and-a-limit-on-spread). |
 | `Entries<V>` | `put(scope, entry)`, `get(scope)`, `remove(scope)` | Keeps one fixed entry for a scope, with a value of any type. |
 | Both | `lookup(key, now)` | Returns an outcome, and a miss for each level before it. |
 | | `stop(scope, note)`, `lift_stop(scope)` | Ends any search that reaches the scope, with no value and no fallback. A misspelled key [can pass one](#stops-and-unknown-names). |
 | | `add_path(tier, path)` | Adds a name, as in `add_path("product", ["kefir", "dairy"])`. |
 | | `ladder.hierarchies[part].paths()` | Lists the paths for one part of the key, as they stand now. |
 
-A miss's reason is `:unknown_name`, `:no_entry`, `:in_future`, `:too_old(age)` or `:too_few_sources(found, needed)`. A call that's refused fails with a `Problem`.
+A miss's reason is `:unknown_name`, `:no_entry`, `:in_future`, `:too_old(age)`, `:too_few_sources(found, needed)` or `:too_much_spread(low, median, high, limit)`. If several apply, it's the first of those. A call that's refused fails with a `Problem`.
 
 `paths()` gives a `TierPath` for each name that has no name beneath it, with the `tier` at which it starts and its `names`. So a region that has no towns yet is there too. Those that start at the narrowest tier come first, and within a tier they're sorted by their first name. An open hierarchy has none.
 
-`Totals` finds a `Total`, which has a `count`, a `sum`, `mean(rounding)` and `float_mean()`. **Only the observations that are fresh at that level count,** toward the total and toward the sources. Values are whole numbers, such as pence, so that a removal is exact.
+On `Totals`, `lookup` finds a `Total`, which has a `count`, a `sum`, `mean(rounding)` and `float_mean()`. **Only the observations that are fresh at that level count,** toward the total and toward the sources. Values are whole numbers, such as pence, so that a removal is exact.
 
 Fixed entries look like this:
 
@@ -83,6 +84,65 @@ fn main() {
 Leeds: Pennine Post
 York: flooded
 ```
+
+## Votes and a limit on spread
+One mistyped price, or one feed that sends half of the reports, can spoil a mean. `lookup_by_vote` gives each source one vote, which is the middle of its fresh values in the level's scope. It ends at the same level as `lookup`, with the same misses, stop or refusal, and finds a `Poll`:
+
+| Field | What it is |
+|-|-|
+| `median` | The middle of the votes. The middle of an even number of values is the lower of the two. |
+| `low`, `high` | The least and the greatest vote that are left once a quarter, rounded down, is set aside at each end. That's none for up to 3 votes, and one for 4 to 7. |
+| `newest` | The time of the newest observation behind any of the votes. |
+| `votes` | Every `Vote`, even those set aside, with its `source`, its `value` and the `count` of observations that it rests on. They're sorted by value, and then by the bytes of the source. |
+
+A level's `max_spread` is a whole percentage, from 0 up. The level misses, in both kinds of lookup, if the high minus the low is more than that percentage of the median, ignoring the median's sign. A fixed entry has no votes, so it never misses for its spread.
+
+```stet
+import local/widen { Hierarchy, Ladder, Level, Observation, Totals }
+
+fn main() {
+  places = Hierarchy(["town", "region"], [["Leeds", "North"], ["York", "North"]])
+  var prices = Totals(Ladder([places], [
+    Level { keeps: ["town"], min_sources: 3, max_spread: 20 },
+    Level { keeps: ["region"], min_sources: 3, max_spread: 20 },
+  ]))
+
+  now = Clock.now()
+  for receipt, (town, source, value) in [
+    ("Leeds", "ann", 100),
+    ("Leeds", "bo", 110),
+    ("Leeds", "cy", 10500),  // This was meant to be 105.
+    ("York", "di", 104),
+    ("York", "ed", 120),
+    ("York", "ed", 126),
+  ] {
+    prices.add("{receipt}", Observation { key: [town], value, source, at: now })
+  }
+
+  answer = prices.lookup_by_vote(["Leeds"], now)
+  for miss in answer.misses { Console.print("{miss}") }
+  if answer.outcome is :found(found) {
+    poll = found.value
+    Console.print("level {found.level} ({found.scope}): {poll.median}p, {poll.low}p to {poll.high}p")
+    for vote in poll.votes { Console.print("  {vote.source}: {vote.value}p, from {vote.count}") }
+  }
+
+  if prices.lookup(["Leeds"], now).outcome is :found(found) {
+    Console.print("the mean at level {found.level}: {found.value.mean()}p")
+  }
+}
+```
+```
+level 0 (town Leeds): spread from 100 to 10500, which is over 20% of the median 110
+level 1 (region North): 110p, 104p to 120p
+  ann: 100p, from 1
+  di: 104p, from 1
+  bo: 110p, from 1
+  ed: 120p, from 2
+  cy: 10500p, from 1
+the mean at level 1: 1843p
+```
+**A level can pass its limit while a wild value still spoils its mean,** as level 1 does here. The limit only looks at the votes that aren't set aside, and a `Total` has every fresh observation. If you can't trust your sources, use the median.
 
 ## Stops and unknown names
 A stop only ends a search that reaches it, so it doesn't cancel an answer from an earlier level.
@@ -179,6 +239,8 @@ For fixed entries, make an `Entries` from the rebuilt ladder, and fill it with `
 ## Speed
 With a million observations and four levels, bench/main.stet took about 10 µs for an add or a removal, 5 to 20 µs for a lookup with plenty of sources, and 1.2 GB in all. A level that's short of sources is slower, since it visits each of them all through its window. With a million observations in one scope, that took 0.25 ms for 2 sources and 3 ms for 49.
 
+Working out votes visits every fresh observation in the scope. With a million fresh observations in one scope, a lookup by vote took about 50 ms for up to 50 sources, 130 ms for 50,000, and 0.6 s where each had a source of its own. **A plain `lookup` takes as long at a level that has a `max_spread`,** once that level has enough sources. A level with no limit costs it nothing extra.
+
 ## What's proved
 **Lookups**
 - A lookup ends at the first level that qualifies or has a stop, and a stop wins over any evidence at its level. Each earlier level has one miss, and its reason is true. A lookup only fails if the key has the wrong number of parts.
@@ -220,6 +282,6 @@ src/laws.stet and src/rebuild.stet have the rules that span several calls, and s
 - That `mean` rounds half to even if you name no way.
 - That `float_mean` lies between the least value and the greatest.
 - That the examples on this page print what's shown (test/readme.sh).
-- That a scope of 300,000 observations works (test/large.stet), and so does rebuilding a table with 200,000 names (test/many_names.stet). Speed and memory are only measured, by hand.
+- That a scope of 300,000 observations works (test/large.stet), and so do a lookup by vote of a million (test/many_votes.stet) and rebuilding a table with 200,000 names (test/many_names.stet). Speed and memory are only measured, by hand.
 
 Both tables are compared with a slow model (tests/model.tests), on generated ladders of up to three hierarchies with up to four tiers each, open ones included, as observations, entries, stops and names change, and as the tables are rebuilt.
