@@ -177,12 +177,25 @@ internal fn Timeline.count_sources(self, window: Window, enough: Size) -> Size {
 // Returns the values that each source has in a window. Unlike a total, this visits every reading
 // there.
 internal fn Timeline.values_by_source(self, window: Window) -> Map<Text, List<Int>> {
-  var values = Map<Text, List<Int>>()
-  for block in @blocks {
-    if not block.overlaps(window) { continue }
-    for reading in block.readings {
-      if window.has(reading.at) { values.get_or_insert(reading.source, []).push(reading.value) }
+  claim never panics
+  claim every _, listed in result { listed.size > 0 }
+  claim every source: Text {
+    every band: Band {
+      band.count_in(result, source) == @tally(:count_in(band, source, window))
     }
+  }
+
+  var values = Map<Text, List<Int>>()
+  for at, block in @blocks {
+    invariant every _, listed in values { listed.size > 0 }
+    invariant every source: Text {
+      every band: Band {
+        band.count_in(values, source)
+          == @blocks[..at].sum(each => each.tally(:count_in(band, source, window)))
+      }
+    }
+
+    block.collect_values(window, edit values)
   }
 
   values
@@ -287,6 +300,32 @@ fn Block.collect_sources(self, window: Window, enough: Size, edit seen: Set<Text
   }
 }
 
+// Adds each value that the block has in a window to its source's list.
+fn Block.collect_values(self, window: Window, edit values: Map<Text, List<Int>>) {
+  proved require every _, listed in values { listed.size > 0 }
+  claim every _, listed in values { listed.size > 0 }
+  claim every source: Text {
+    every band: Band {
+      band.count_in(values, source)
+        == band.count_in(old values, source) + @tally(:count_in(band, source, window))
+    }
+  }
+
+  if not @overlaps(window) { return }
+  for at, reading in @readings {
+    invariant every _, listed in values { listed.size > 0 }
+    invariant every source: Text {
+      every band: Band {
+        band.count_in(values, source)
+          == band.count_in(old values, source)
+            + @readings[..at].sum(each => Measure.count_in(band, source, window).of(each))
+      }
+    }
+
+    if window.has(reading.at) { values.get_or_insert(reading.source, []).push(reading.value) }
+  }
+}
+
 fn Block.first(self) -> read Reading { @readings[0] }
 fn Block.last(self) -> read Reading { @readings[@readings.size - 1] }
 
@@ -306,7 +345,23 @@ internal type Measure =
   | count(Window)
   | sum(Window)
   | count_from(Text, Window)
+  | count_in(Band, Text, Window)
   | copies(Reading)
+
+// Which of a source's values to count.
+internal type Band = every_value | below(Int) | above(Int)
+
+internal spec fn Band.has(self, value: Int) -> Bool {
+  match self {
+    :every_value => true
+    :below(bound) => value < bound
+    :above(bound) => value > bound
+  }
+}
+
+internal spec fn Band.count_in(self, values: Map<Text, List<Int>>, source: Str) -> Int {
+  if values.get(source) is some(listed) { listed.count(value => @has(value)) } else { 0 }
+}
 
 // What one reading adds to a measure.
 internal spec fn Measure.of(self, reading: Reading) -> Int {
@@ -315,6 +370,8 @@ internal spec fn Measure.of(self, reading: Reading) -> Int {
     :count(window) => Int(window.has(reading.at))
     :sum(window) => if window.has(reading.at) { reading.value } else { 0 }
     :count_from(source, window) => Int(window.has(reading.at) and reading.source == source)
+    :count_in(band, source, window) =>
+      Int(window.has(reading.at) and reading.source == source and band.has(reading.value))
     :copies(other) => Int(reading == other)
   }
 }

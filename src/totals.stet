@@ -4,11 +4,11 @@ part proofs/totals
 
 import ./answer { Answer }
 import ./ladder { Ladder, Level, equal_ladders_agree }
-import ./poll { Poll }
+import ./poll { Poll, Vote }
 import ./problem { Problem }
 import ./scope { Scope }
 import ./search { Verdict, climb, has_one_answer, is_first_that_decides }
-import ./timeline { Measure, Reading, Timeline }
+import ./timeline { Band, Measure, Reading, Timeline }
 import ./total { Total }
 import ./window { Window }
 
@@ -215,6 +215,17 @@ pub fn Totals.lookup(self, key: [Text], now: Moment) -> Answer<Total> fails Prob
 
 // Ends where `lookup` does, with the same misses, but gives each source there one vote.
 pub fn Totals.lookup_by_vote(self, key: [Text], now: Moment) -> Answer<Poll> fails Problem {
+  claim never panics
+  claim fails == (key.size != @ladder.hierarchies.size)
+  claim if succeeds {
+    is_first_that_decides(
+      result,
+      @ladder,
+      key,
+      (level, scope, verdict) => @bears_out_by_vote(level, scope, now, verdict),
+    )
+  }
+
   @ladder.check_key(key)
   climb(@ladder, key, (level, scope) => @judge_by_vote(level, scope, now))
 }
@@ -234,6 +245,9 @@ fn Totals.judge(self, level: Level, scope: Scope, now: Moment) -> Verdict<Total>
 }
 
 fn Totals.judge_by_vote(self, level: Level, scope: Scope, now: Moment) -> Verdict<Poll> {
+  claim never panics
+  claim @bears_out_by_vote(level, scope, now, result)
+
   if @judge_evidence(level, scope, now) is :falls_short(reason) { return :falls_short(reason) }
 
   poll = @poll(scope, Window { now, max_age: level.max_age })
@@ -247,7 +261,7 @@ fn Totals.judge_by_vote(self, level: Level, scope: Scope, now: Moment) -> Verdic
 // Judges a scope by all that a level asks for, except its limit on spread.
 fn Totals.judge_evidence(self, level: Level, scope: Scope, now: Moment) -> Verdict<Total> {
   claim never panics
-  claim @bears_out(level, scope, now, result)
+  claim @bears_out(Level { ..level, max_spread: none }, scope, now, result)
 
   prove @measure(scope, :all) <= @observations.size
   timeline = @timelines.get(scope) else return :falls_short(:no_entry)
@@ -265,11 +279,21 @@ fn Totals.judge_evidence(self, level: Level, scope: Scope, now: Moment) -> Verdi
   :qualifies(total)
 }
 
-// The scope has to have an observation in the window.
 fn Totals.poll(self, scope: Scope, window: Window) -> Poll {
+  proved require @measure(scope, :count(window)) > 0
+  claim never panics
+  claim @is_poll(result, scope, window)
+
   timeline = @timelines[scope]
   newest = timeline.latest(window.now) else panic("the window has an observation")
-  Poll.of(timeline.values_by_source(window), newest)
+  values = timeline.values_by_source(window)
+  proof lists_each_source(self, scope, window, values)
+  poll = Poll.of(values, newest)
+  prove every vote in poll.votes { @is_vote(vote, scope, window) } by {
+    a_middle_is_a_vote(self, scope, window, values, vote)
+  }
+
+  poll
 }
 
 fn Observation.reading(self) -> Reading { Reading { at: @at, source: @source, value: @value } }
@@ -319,9 +343,9 @@ spec fn Totals.bears_out(
   match verdict {
     :qualifies(total) => total.count == fresh
       and total.sum == @measure(scope, :sum(window))
-      and every sources: SpecSet<Text> {
-        if @are_sources(sources, scope, window) { sources.size() >= level.min_sources }
-      }
+      and @has_enough_sources(level, scope, window)
+      and (level.max_spread is not some(limit)
+        or any poll: Poll { @is_poll(poll, scope, window) and poll.is_within(limit) })
     :falls_short(:no_entry) => @measure(scope, :all) == 0
     :falls_short(:in_future) => @measure(scope, :all) > 0
       and fresh == 0
@@ -335,9 +359,66 @@ spec fn Totals.bears_out(
       and every sources: SpecSet<Text> {
         if @are_sources(sources, scope, window) { sources.size() == found }
       }
-    :falls_short(:too_much_spread(_, _, _, limit)) => level.max_spread == limit
+    :falls_short(:too_much_spread(low, median, high, limit)) => fresh > 0
+      and @has_enough_sources(level, scope, window)
+      and level.max_spread == limit
+      and any poll: Poll {
+        @is_poll(poll, scope, window)
+          and not poll.is_within(limit)
+          and (poll.low, poll.median, poll.high) == (low, median, high)
+      }
     :falls_short(:unknown_name(_)) => false
   }
+}
+
+// The same for a lookup by vote, in which only the value is different.
+spec fn Totals.bears_out_by_vote(
+  self,
+  level: Level,
+  scope: Scope,
+  now: Moment,
+  verdict: Verdict<Poll>,
+) -> Bool {
+  match verdict {
+    :qualifies(poll) => @is_poll(poll, scope, Window { now, max_age: level.max_age })
+      and any total: Total { @bears_out(level, scope, now, :qualifies(total)) }
+    :falls_short(reason) => @bears_out(level, scope, now, :falls_short(reason))
+  }
+}
+
+spec fn Totals.has_enough_sources(self, level: Level, scope: Scope, window: Window) -> Bool {
+  every sources: SpecSet<Text> {
+    if @are_sources(sources, scope, window) { sources.size() >= level.min_sources }
+  }
+}
+
+// Whether this is the poll of a scope's observations in a window.
+spec fn Totals.is_poll(self, poll: Poll, scope: Scope, window: Window) -> Bool {
+  opaque
+
+  has_each_source_once = poll.votes.all_distinct(vote => vote.source) and every source: Text {
+    (@measure(scope, :count_from(source, window)) > 0)
+      == any vote in poll.votes { vote.source == source }
+  }
+
+  // A window that ends at the same time has an observation just if it has the newest.
+  has_newest = window.has(poll.newest) and every max_age: Duration? {
+    (@measure(scope, :count(Window { ..window, max_age })) > 0)
+      == Window { ..window, max_age }.has(poll.newest)
+  }
+
+  has_each_source_once
+    and has_newest
+    and poll.follows_from_its_votes()
+    and every vote in poll.votes { @is_vote(vote, scope, window) }
+}
+
+spec fn Totals.is_vote(self, vote: Vote, scope: Scope, window: Window) -> Bool {
+  vote.is_middle(
+    @measure(scope, :count_from(vote.source, window)),
+    @measure(scope, :count_in(:below(vote.value), vote.source, window)),
+    @measure(scope, :count_in(:above(vote.value), vote.source, window)),
+  )
 }
 
 spec fn Totals.has_other_source(self, scope: Scope, source: Str) -> Bool {
