@@ -8,7 +8,7 @@ import ./ladder { Ladder, equal_ladders_accept, met_in_any_form, refuses_an_unkn
 import ./ladder { same_path_added, same_stop_set }
 import ./scope { Label, Scope }
 import ./total { Total }
-import ./totals { Observation, Totals, history_is_ignored }
+import ./totals { Observation, Totals, history_is_ignored, votes_ignore_history }
 
 // Removing an observation gives the answers that there would have been without it, whatever else
 // was changed in between.
@@ -39,7 +39,11 @@ pub fn remove_restores(
   restored = with_it.lookup(key, now)
   expected = without_it.lookup(key, now)
   proof history_is_ignored(with_it, without_it, key, now)
-  restored == expected
+
+  restored_votes = with_it.lookup_by_vote(key, now)
+  expected_votes = without_it.lookup_by_vote(key, now)
+  proof votes_ignore_history(with_it, without_it, key, now)
+  restored == expected and restored_votes == expected_votes
 }
 
 // A stop that was accepted is met by every key beneath it, until it's replaced or lifted.

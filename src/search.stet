@@ -119,3 +119,50 @@ internal proof fn has_one_answer<V: Owned>(
     widens_one_way(ladder, key, level)
   }
 }
+
+internal spec fn Verdict.reason(self) -> Reason? {
+  if self is :falls_short(reason) { reason } else { none }
+}
+
+// Whether two answers differ in nothing but the value that they found.
+internal spec fn end_alike<A: Owned, B: Owned>(first: Answer<A>, second: Answer<B>) -> Bool {
+  first.misses == second.misses and match first.outcome {
+    :found(found) =>
+      second.outcome is :found(other) and other.level == found.level and other.scope == found.scope
+    :stopped(stop) => second.outcome is :stopped(other) and other == stop
+    :exhausted => second.outcome is :exhausted
+  }
+}
+
+// Two searches for different kinds of value end alike if they agree on why each scope falls short.
+internal proof fn has_one_ending<A: Owned, B: Owned>(
+  first: Answer<A>,
+  second: Answer<B>,
+  ladder: Ladder,
+  key: [Text],
+  first_is_true: fn(Level, Scope, Verdict<A>) -> Bool,
+  second_is_true: fn(Level, Scope, Verdict<B>) -> Bool,
+) {
+  require is_first_that_decides(first, ladder, key, first_is_true)
+  require is_first_that_decides(second, ladder, key, second_is_true)
+  require every level: Level {
+    every scope: Scope {
+      every x: Verdict<A> {
+        every y: Verdict<B> {
+          if first_is_true(level, scope, x) and second_is_true(level, scope, y) {
+            x.reason() == y.reason()
+          }
+        }
+      }
+    }
+  }
+
+  claim end_alike(first, second)
+
+  both = min(first.misses.size, second.misses.size)
+  widens_one_way(ladder, key, both)
+  prove first.misses.size == second.misses.size
+  prove every level in 0..both { first.misses[level] == second.misses[level] } by {
+    widens_one_way(ladder, key, level)
+  }
+}

@@ -1,13 +1,13 @@
 // A table of observations, each of which is totaled at every level.
 
-part proofs/totals
+part proofs/totals, proofs/votes
 
 import ./answer { Answer }
 import ./ladder { Ladder, Level, equal_ladders_agree }
 import ./poll { Poll, Vote }
 import ./problem { Problem }
 import ./scope { Scope }
-import ./search { Verdict, climb, has_one_answer, is_first_that_decides }
+import ./search { Verdict, climb, end_alike, has_one_answer, has_one_ending, is_first_that_decides }
 import ./timeline { Band, Measure, Reading, Timeline }
 import ./total { Total }
 import ./window { Window }
