@@ -226,8 +226,20 @@ pub fn Totals.lookup_by_vote(self, key: [Text], now: Moment) -> Answer<Poll> fai
     )
   }
 
+  // A median never rests on too few votes, or on votes that are too far apart.
+  claim if succeeds and result.outcome is :found(found) {
+    suits(found.value, @ladder.levels[found.level])
+  }
+
   @ladder.check_key(key)
-  climb(@ladder, key, (level, scope) => @judge_by_vote(level, scope, now))
+  answer = climb(@ladder, key, (level, scope) => @judge_by_vote(level, scope, now))
+  prove if answer.outcome is :found(found) { suits(found.value, @ladder.levels[found.level]) } by {
+    if answer.outcome is :found(found) {
+      a_poll_suits_its_level(self, @ladder.levels[found.level], found.scope, now, found.value)
+    }
+  }
+
+  answer
 }
 
 fn Totals.judge(self, level: Level, scope: Scope, now: Moment) -> Verdict<Total> {
@@ -419,6 +431,12 @@ spec fn Totals.is_vote(self, vote: Vote, scope: Scope, window: Window) -> Bool {
     @measure(scope, :count_in(:below(vote.value), vote.source, window)),
     @measure(scope, :count_in(:above(vote.value), vote.source, window)),
   )
+}
+
+spec fn suits(poll: Poll, level: Level) -> Bool {
+  poll.votes.size >= level.min_sources
+    and poll.low <= poll.median <= poll.high
+    and (level.max_spread is not some(limit) or poll.is_within(limit))
 }
 
 spec fn Totals.has_other_source(self, scope: Scope, source: Str) -> Bool {

@@ -186,3 +186,20 @@ test "a limit never makes a fixed entry miss" {
   expect table.lookup(["Leeds"], now).outcome is :found(found)
     and (found.level, found.value) == (0, 100)
 }
+
+test "a bad minority can't move the median past what the others reported" (
+  good: [Int; 3],
+  more_good: List<Int>,
+  lies: List<(u8, Int)>,
+) {
+  var table = Totals(north())
+  values = more_good + good
+  for n, value in values { report(edit table, "good {n}", value) }
+  for n, (pick, value) in lies {
+    source = "bad {Int(pick) % (values.size - 1)}"
+    table.add("{n}", Observation { key: ["Leeds"], value, source, at: now })
+  }
+
+  median = poll_at(table, 0).median
+  expect values.any(value => value <= median) and values.any(value => value >= median)
+}

@@ -25,6 +25,73 @@ pub proof fn both_lookups_end_alike(table: Totals, key: [Text], now: Moment) {
   }
 }
 
+// If fewer than half of the sources at the answering level are bad, then whatever and however much
+// they report, the median lies between two fresh values that the others reported in that scope.
+pub proof fn a_bad_minority_is_outvoted(table: Totals, key: [Text], now: Moment, bad: Set<Text>) {
+  claim if table.lookup_by_vote(key, now) returns answer and answer.outcome is :found(found) {
+    table.outvotes(bad, found.value.median, found.scope, Window {
+      now,
+      max_age: table.ladder.levels[found.level].max_age,
+    })
+  }
+
+  if table.lookup_by_vote(key, now) returns answer and answer.outcome is :found(found) {
+    window = Window { now, max_age: table.ladder.levels[found.level].max_age }
+    a_poll_outvotes(table, found.scope, window, found.value, bad)
+  }
+}
+
+// Whether a median is within what the other sources reported, unless half or more are bad.
+spec fn Totals.outvotes(self, bad: Set<Text>, median: Int, scope: Scope, window: Window) -> Bool {
+  if 2 * bad.size >= @sources_in(scope, window).size() { return true }
+
+  others = @observations.values().filter(
+    each => @ladder.covers(scope, each.key) and window.has(each.at) and not bad.has(each.source)
+  )
+
+  others.any(each => each.value <= median) and others.any(each => each.value >= median)
+}
+
+proof fn a_poll_outvotes(table: Totals, scope: Scope, window: Window, poll: Poll, bad: Set<Text>) {
+  require table.is_poll(poll, scope, window)
+  claim table.outvotes(bad, poll.median, scope, window)
+
+  sources = table.sources_in(scope, window)
+  pigeonhole(sources.keys(), source => source, poll.votes.map(vote => vote.source))
+  if 2 * bad.size < sources.size() {
+    // At least half of the votes are at most the median, and at least half are at least it.
+    middle = (poll.votes.size - 1) / 2
+    lower = a_good_vote(poll.votes[..middle + 1], bad)
+    upper = a_good_vote(poll.votes[middle..], bad)
+    prove lower.value <= poll.median <= upper.value
+    a_vote_was_reported(table, scope, window, lower)
+    a_vote_was_reported(table, scope, window, upper)
+  }
+}
+
+spec fn a_good_vote(votes: [Vote], bad: Set<Text>) -> Vote {
+  require votes.all_distinct(vote => vote.source), votes.size > bad.size
+  claim votes.has(result) and not bad.has(result.source)
+
+  if votes.first_where(vote => not bad.has(vote.source)) is some(good) { return good }
+  proof pigeonhole(votes, vote => vote.source, bad.keys())
+  votes[0]
+}
+
+proof fn a_vote_was_reported(table: Totals, scope: Scope, window: Window, vote: Vote) {
+  require table.is_vote(vote, scope, window)
+  claim any each in table.observations.values() {
+    table.ladder.covers(scope, each.key)
+      and window.has(each.at)
+      and each.source == vote.source
+      and each.value == vote.value
+  }
+
+  prove table.measure(scope, :count_in(:below(vote.value), vote.source, window))
+      + table.measure(scope, :count_in(:above(vote.value), vote.source, window))
+    < table.measure(scope, :count_from(vote.source, window))
+}
+
 spec fn Totals.is_right_by_vote(self, answer: Answer<Poll>, key: [Text], now: Moment) -> Bool {
   is_first_that_decides(
     answer,
@@ -173,5 +240,25 @@ proof fn same_verdict_by_vote(
 
   if x is :qualifies(first) and y is :qualifies(second) {
     same_poll(a, b, scope, Window { now, max_age: level.max_age }, first, second)
+  }
+}
+
+proof fn a_poll_suits_its_level(
+  table: Totals,
+  level: Level,
+  scope: Scope,
+  now: Moment,
+  poll: Poll,
+) {
+  require table.bears_out_by_vote(level, scope, now, :qualifies(poll))
+  claim suits(poll, level)
+
+  window = Window { now, max_age: level.max_age }
+  sources = table.sources_in(scope, window)
+  pigeonhole(sources.keys(), source => source, poll.votes.map(vote => vote.source))
+  prove every other: Poll {
+    if table.is_poll(other, scope, window) { other == poll }
+  } by {
+    same_poll(table, table, scope, window, other, poll)
   }
 }
