@@ -115,7 +115,4 @@ proof fn the_middle_splits(values: [Int], at: Int) {
   require values.sorted((a, b) => a < b), 0 <= at < values.size
   claim values.count(value => value < values[at]) <= at
   claim values.count(value => value > values[at]) < values.size - at
-
-  prove values[at..].count(value => value < values[at]) == 0
-  prove values[..at + 1].count(value => value > values[at]) == 0
 }

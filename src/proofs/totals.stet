@@ -121,21 +121,18 @@ proof fn same_poll(a: Totals, b: Totals, scope: Scope, window: Window, x: Poll, 
   claim x == y
 
   same_measures(a, b, scope)
-  prove every vote in y.votes { a.is_vote(vote, scope, window) }
-  prove a.is_poll(y, scope, window)
   has_the_same_votes(a, scope, window, x, y)
+
+  // Each has all of the other's votes, and both are in order.
   has_the_same_votes(a, scope, window, y, x)
   same_members_sorted(x.votes, y.votes, (first, second) => first.is_before(second))
-  prove x.votes == y.votes
   prove a.measure(scope, :count(Window { ..window, max_age: window.now - x.newest })) > 0
   prove a.measure(scope, :count(Window { ..window, max_age: window.now - y.newest })) > 0
-  prove x.newest == y.newest
 }
 
 proof fn has_the_same_votes(table: Totals, scope: Scope, window: Window, x: Poll, y: Poll) {
   require table.is_poll(x, scope, window), table.is_poll(y, scope, window)
   claim every vote in x.votes { y.votes.has(vote) } by {
-    prove table.measure(scope, :count_from(vote.source, window)) > 0
     prove every other in y.votes {
       if other.source == vote.source { other == vote }
     } by {
@@ -189,8 +186,6 @@ proof fn lists_each_source(
   } by {
     prove table.measure(scope, :count_from(source, window))
       == table.measure(scope, :count_in(:every_value, source, window))
-    prove Band.every_value.count_in(values, source)
-      == table.measure(scope, :count_from(source, window))
   }
 
   if table.observations.values()
