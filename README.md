@@ -179,7 +179,7 @@ leeds: may have passed a stop
 No name is unknown to an open hierarchy, so there a misspelled stop is accepted, and a misspelled key has no such miss. List the names of any part that you put stops on.
 
 ## Saving and rebuilding
-The package reads no clock and saves nothing, but you can read all that it takes to rebuild a table: each hierarchy's `tiers` and `paths()`, the ladder's `levels` and `stops`, and the table's `observations` or `entries`. Save those in any format.
+The package reads no clock and saves nothing, but you can read all that it takes to rebuild a table: each hierarchy's `tiers` and `paths()`, the ladder's `levels` and `stops`, and the table's `observations` or `entries`. Save those in any format, with each level's `max_spread`.
 
 **Give the paths that start at the narrowest tier to `Hierarchy`,** and only the others to `add_path`. A one-tier hierarchy that's made with no paths is open, whatever you add to it afterward.
 
@@ -253,6 +253,12 @@ Working out votes visits every fresh observation in the scope. With a million fr
 - Removing an observation gives the answers that there would have been without it, whatever observations, names and stops were changed in between.
 - `mean` never panics, and is the exact mean rounded in the way that you name, ties included.
 
+**Votes and spread**
+- Each source with fresh observations in the scope has just one vote, which is the middle of their values and gives their count. Nobody else has one. The order of the votes, the median, the low, the high and the newest time are as described above.
+- If fewer than half of the sources at the answering level are bad, then whatever and however much they report, the median lies between the least and the greatest fresh value that the others reported in that scope.
+- Both kinds of lookup fail for the same keys, and otherwise end at the same level, with the same misses and the same stop. So the rules here on lookups, stops, removal and rebuilding hold for both.
+- A level misses for its spread exactly when it has no stop, no other reason applies, and its votes are over its limit. The comparison is exact and never overflows, and the miss has the true low, median, high and limit. A fixed entry never misses for its spread.
+
 **Stops and entries**
 - One is accepted exactly when some level keeps just its tiers and its names are known. That includes every scope that a lookup can reach.
 - If you listed a hierarchy's names, none is ever accepted with a name that you didn't list or add.
@@ -269,7 +275,7 @@ Working out votes visits every fresh observation in the scope. With a million fr
 - A refused call leaves a table as it was.
 - No call that makes, changes, lists or searches a hierarchy, a ladder or a table panics, unless memory runs out. In particular, a removal always finds its observation in each total.
 
-src/laws.stet and src/rebuild.stet have the rules that span several calls, and src/proofs/ has the lemmas.
+src/laws.stet and src/rebuild.stet have the rules that span several calls, src/proofs/votes.stet begins with those on votes, and the rest of src/proofs/ has the lemmas.
 
 ### Where the proofs stop
 - The claims on `Entries` are proved for values of Int. That a stop or an entry is met, or is refused for a name that you didn't list, is proved for values of Text.
@@ -284,4 +290,4 @@ src/laws.stet and src/rebuild.stet have the rules that span several calls, and s
 - That the examples on this page print what's shown (test/readme.sh).
 - That a scope of 300,000 observations works (test/large.stet), and so do a lookup by vote of a million (test/many_votes.stet) and rebuilding a table with 200,000 names (test/many_names.stet). Speed and memory are only measured, by hand.
 
-Both tables are compared with a slow model (tests/model.tests), on generated ladders of up to three hierarchies with up to four tiers each, open ones included, as observations, entries, stops and names change, and as the tables are rebuilt.
+Both tables, and both kinds of lookup, are compared with a slow model (tests/model.tests), on generated ladders of up to three hierarchies with up to four tiers each, open ones and limits on spread included, as observations, entries, stops and names change, and as the tables are rebuilt.
