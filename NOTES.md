@@ -15,6 +15,8 @@ There are none.
 9. A table that I rebuild from only what I can read of it gives the same answers as the first, and accepts and refuses the same calls.
 10. If fewer than half of the sources at the answering level are bad, then whatever and however much they report, the median lies between the least and the greatest fresh value that the others reported in that scope.
 11. Both kinds of lookup of observations always end at the same level, with the same misses.
+12. Taking a name out never loses or changes an observation, an entry or a stop.
+13. If all of a key's names were known, and none of them was taken out, its answers are as before.
 
 ## Other rules
 - Only the observations within a level's age limit count there, toward its value, its sources and its spread.
@@ -29,7 +31,12 @@ There are none.
 - An entry or a stop is refused if no level keeps just its tiers, or if it has a name that its hierarchy lacks. A misspelled stop would otherwise never take effect.
 - An open hierarchy still refuses a path of the wrong size, though it keeps none.
 - A hierarchy lists one path for each name that has no name beneath it, narrowest tier first, and then by first name. Names sort by their bytes, so "York" comes before "ely".
-- A name can't be moved to another group or taken out of a hierarchy. That takes a new table.
+- A name that's taken out of a table is unknown from then on, and can be added again in any group. That's the only way to move one. The groups above it stay, and so does the same name at another tier.
+- Taking a name out is refused if there's no such tier, or if the name isn't listed there. An open hierarchy lists none.
+- It's also refused while the name has a name beneath it, or a stop or an entry names it, or it's in an observation's key. The refusal gives the first of those. A stop or an entry on a group above it is no use of it.
+- An observation uses the names in its key whatever its date, and even if no level keeps that part.
+- A one-tier hierarchy that loses its last name doesn't become open. It knows no names until one is added, and so does one that's rebuilt from it.
+- Removing an observation doesn't carry out a call that was refused because of it, such as taking its town out.
 - No two tiers can have the same name, even in different hierarchies. A name can be used in several tiers.
 - Names, sources and ids are compared exactly, so "Ann" and "ann" are two sources.
 - A mean is over observations, so a source that reports more has more weight. It rounds half to even unless it's told otherwise.
