@@ -35,7 +35,7 @@ level 1 (category dairy, region North): 110p
 demo/main.stet goes on to stops and removal.
 
 ## The pieces
-- A **Hierarchy** lists the tiers of one part of the key, narrowest first, and paths through them. A name has one parent, so two towns need different names. It knows just the names in those paths, and any that `add_path` adds. The exception is an *open* hierarchy, which is made with one tier and no paths, as in `Hierarchy(["shop"])`. That accepts any name, and always will, so `add_path` leaves it as it is.
+- A **Hierarchy** lists the tiers of one part of the key, narrowest first, and paths through them. A name has one parent, so two towns need different names. It knows just the names in those paths, and any that `add_path` adds. The exception is an *open* hierarchy, which is made with one tier and no paths, as in `Hierarchy(["shop"])`. That accepts any name, and always will, so `add_path` leaves it as it is. `is_open` tells you which kind you have, and `Hierarchy(["shop"], can_be_open: false)` starts a list with no names yet.
 - A **Level** names the tiers that it keeps, and drops the other parts. It may ask for `min_sources`, a `max_age` and a [`max_spread`](#votes-and-a-limit-on-spread). Levels are tried in order and numbered from 0. Two can keep the same tiers, to try this week and then this year.
 - A **Scope** is what a key becomes at a level, such as `Scope([("category", "dairy"), ("region", "North")])`. Entries and stops are put at scopes.
 - A **Ladder** holds the hierarchies and levels, and you make one of two tables from it.
@@ -179,16 +179,16 @@ leeds: may have passed a stop
 No name is unknown to an open hierarchy, so there a misspelled stop is accepted, and a misspelled key has no such miss. List the names of any part that you put stops on.
 
 ## Saving and rebuilding
-The package reads no clock and saves nothing, but you can read all that it takes to rebuild a table: each hierarchy's `tiers` and `paths()`, the ladder's `levels` and `stops`, and the table's `observations` or `entries`. Save those in any format, with each level's `max_spread`.
+The package reads no clock and saves nothing, but you can read all that it takes to rebuild a table: each hierarchy's `tiers`, `is_open` and `paths()`, the ladder's `levels` and `stops`, and the table's `observations` or `entries`. Save those in any format, with each level's `max_spread`.
 
-**Give the paths that start at the narrowest tier to `Hierarchy`,** and only the others to `add_path`. A one-tier hierarchy that's made with no paths is open, whatever you add to it afterward.
+**Save each hierarchy's `is_open`, and pass it as `can_be_open`.** A one-tier hierarchy that lists no names has the same tiers and paths as an open one, and would otherwise come back accepting any name. Give the paths that start at the narrowest tier to `Hierarchy`, and the others to `add_path`.
 
 ```stet
 import local/widen { Hierarchy, Ladder, Level, Observation, Scope, TierPath, Totals }
 
-fn rebuild_hierarchy(tiers: [Text], paths: [TierPath]) -> Hierarchy {
+fn rebuild_hierarchy(tiers: [Text], is_open: Bool, paths: [TierPath]) -> Hierarchy {
   full = paths.filter(path => path.tier == tiers[0])
-  var hierarchy = Hierarchy(tiers, full.map(path => path.names))
+  var hierarchy = Hierarchy(tiers, full.map(path => path.names), can_be_open: is_open)
   for path in paths {
     if path.tier != tiers[0] { hierarchy.add_path(path.tier, path.names) }
   }
@@ -197,7 +197,7 @@ fn rebuild_hierarchy(tiers: [Text], paths: [TierPath]) -> Hierarchy {
 }
 
 fn rebuild_ladder(first: Ladder) -> Ladder {
-  hierarchies = first.hierarchies.map(each => rebuild_hierarchy(each.tiers, each.paths()))
+  hierarchies = first.hierarchies.map(each => rebuild_hierarchy(each.tiers, each.is_open, each.paths()))
   var ladder = Ladder(hierarchies, first.levels)
   for scope, note in first.stops { ladder.stop(scope, note) }
   ladder
@@ -270,7 +270,7 @@ Working out votes visits every fresh observation in the scope. With a million fr
 
 **Changes**
 - A hierarchy or a ladder holds what you declared and nothing more. It's refused exactly when it breaks a rule, and so is a path or an observation.
-- A hierarchy is open exactly when it's made with one tier and no paths. `add_path` never opens or closes one, and leaves an open one as it was.
+- A hierarchy is open exactly when it's made with one tier and no paths, and `can_be_open` isn't false. `add_path` never opens or closes one, and leaves an open one as it was.
 - Each call that changes a table changes just the observations, entry, stop or path that it names. `get`, `put`, `remove` and `lift_stop` return what was there.
 - A refused call leaves a table as it was.
 - No call that makes, changes, lists or searches a hierarchy, a ladder or a table panics, unless memory runs out. In particular, a removal always finds its observation in each total.

@@ -9,11 +9,17 @@ import ./problem { Problem, WrongSize }
 pub type Hierarchy {
   pub readonly tiers: List<Text>,  // The narrowest comes first.
 
+  // Whether it accepts any name, and lists none. This never changes.
+  pub readonly is_open: Bool,
+
   // For each tier, its names, each with the names above it from the nearest to the widest.
   ancestors: List<Map<Text, List<Text>>>,
 }
   claim @tiers.size >= 1 and @ancestors.size == @tiers.size
   claim @tiers.all_distinct(tier => tier)
+  claim if @is_open {
+    @tiers.size == 1 and every name: Text { names_above(@ancestors, 0, name) is none }
+  }
   claim every depth in 0..@tiers.size {
     every name: Text { is_linked(@ancestors, depth, name) }
   }
@@ -22,12 +28,17 @@ pub type Hierarchy {
 pub data TierPath { tier: Text, names: List<Text> }
 
 // Each path has a name for every tier, as in ["Leeds", "Yorkshire", "England"]. With one tier and
-// no paths, the hierarchy is open: it accepts any name, and always will.
-pub fn Hierarchy.new(tiers: [Text], paths: [List<Text>] = []) -> Hierarchy fails Problem {
+// no paths, the hierarchy is open: it accepts any name, and always will. If `can_be_open` is false,
+// it knows no names until they're added.
+pub fn Hierarchy.new(tiers: [Text], paths: [List<Text>] = [], can_be_open: Bool = true) -> Hierarchy
+    fails Problem {
   claim never panics
   claim succeeds == (tiers.size >= 1 and tiers.all_distinct(tier => tier) and agree(tiers, paths))
   claim if succeeds { result.tiers == tiers }
-  claim if succeeds { result.is_open() == (tiers.size == 1 and paths.is_empty()) }
+  claim if succeeds {
+    result.is_open == (can_be_open and tiers.size == 1 and paths.is_empty())
+  }
+
   claim if succeeds {
     every path in paths { result.has_path(0, path) }
   }
@@ -53,7 +64,9 @@ pub fn Hierarchy.new(tiers: [Text], paths: [List<Text>] = []) -> Hierarchy fails
   if tiers.is_empty() { fail :no_tiers }
   if first_repeat(tiers) is some(tier) { fail :repeated_tier(tier) }
 
-  var hierarchy = Hierarchy { tiers, ancestors: List.filled(tiers.size, Map()) }
+  // With only one tier there's nothing to declare about a name, so none have to be listed.
+  is_open = can_be_open and tiers.size == 1 and paths.is_empty()
+  var hierarchy = Hierarchy { tiers, is_open, ancestors: List.filled(tiers.size, Map()) }
   for at, path in paths {
     invariant every i in 0..at { hierarchy.has_path(0, paths[i]) }
     invariant every depth in 0..tiers.size {
@@ -79,14 +92,14 @@ pub fn Hierarchy.add_path(edit self, tier: Str, path: [Text]) fails Problem {
   claim @extends(old self)
   claim succeeds == (old self).accepts(tier, path)
   claim if succeeds { @is_with_path(old self, path) }
-  claim @is_open() == (old self).is_open()
+  claim @is_open == (old self).is_open
   claim if succeeds and path.size == @tiers.size {
     every depth, group in path { @is_under(path[0], depth, group) }
   }
 
   start = @depth_of(tier) else fail :unknown_tier(tier)
   @check_path(start, path)
-  if not @is_open() { @store_path(start, path) }
+  if not @is_open { @store_path(start, path) }
 }
 
 // Returns a path for each name that has no name beneath it. Those that start at the narrowest tier
@@ -172,7 +185,7 @@ fn Hierarchy.check_path(self, start: Size, path: [Text]) fails Problem {
 }
 
 fn Hierarchy.store_path(edit self, start: Size, path: [Text]) {
-  proved require @fits(start, path)
+  proved require @fits(start, path) and not @is_open
   claim never panics
   claim @only_adds(old self, path)
 
@@ -210,15 +223,8 @@ internal fn Hierarchy.depth_of(self, tier: Str) -> Size? {
   try @tiers.find_where(each => each == tier)
 }
 
-// With only one tier there's nothing to declare about a name, so none have to be listed.
-internal fn Hierarchy.is_open(self) -> Bool {
-  claim result == (@tiers.size == 1 and every name: Text { @above(0, name) is none })
-
-  @tiers.size == 1 and @ancestors[0].is_empty()
-}
-
 internal fn Hierarchy.knows(self, depth: Size, name: Str) -> Bool {
-  @is_open() or @ancestors[depth].has(name)
+  @is_open or @ancestors[depth].has(name)
 }
 
 // Returns what a name of the narrowest tier is called at a depth, or none if it isn't known.
@@ -252,7 +258,7 @@ internal fn first_repeat(names: [Text]) -> Text? {
 internal spec fn Hierarchy.is_under(self, name: Str, depth: Int, group: Str) -> Bool {
   above = @ancestors.first()?.get(name)
   if depth == 0 {
-    name == group and (@is_open() or above is not none)
+    name == group and (@is_open or above is not none)
   } else {
     above is some(names) and names.get(depth - 1) is some(found) and found == group
   }
@@ -289,7 +295,7 @@ internal spec fn Hierarchy.above(self, depth: Int, name: Str) -> [Text]? {
 }
 
 internal spec fn Hierarchy.has_name(self, depth: Int, name: Str) -> Bool {
-  @is_open() or @above(depth, name) is not none
+  @is_open or @above(depth, name) is not none
 }
 
 // Whether each name of a path that starts at a depth has the rest of the path above it.
@@ -368,17 +374,20 @@ spec fn agree(tiers: [Text], paths: [List<Text>]) -> Bool {
 
 // Whether this is what `add_path` should make of an earlier hierarchy.
 internal spec fn Hierarchy.is_with_path(self, before: Hierarchy, path: [Text]) -> Bool {
-  if before.is_open() { identical(self, before) } else { @only_adds(before, path) }
+  if before.is_open { identical(self, before) } else { @only_adds(before, path) }
 }
 
 // Whether this is an earlier hierarchy with a path added, and no other change.
 spec fn Hierarchy.only_adds(self, before: Hierarchy, path: [Text]) -> Bool {
   start = @tiers.size - path.size
-  @tiers == before.tiers and @has_path(start, path) and every depth in 0..@tiers.size {
-    every name: Text {
-      if before.above(depth, name) is not none or path.get(depth - start) != name {
-        @above(depth, name) == before.above(depth, name)
+  @tiers == before.tiers
+    and @is_open == before.is_open
+    and @has_path(start, path)
+    and every depth in 0..@tiers.size {
+      every name: Text {
+        if before.above(depth, name) is not none or path.get(depth - start) != name {
+          @above(depth, name) == before.above(depth, name)
+        }
       }
     }
-  }
 }

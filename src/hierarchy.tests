@@ -66,3 +66,10 @@ test "an open hierarchy checks a path, and keeps none" {
   expect shops.add_path("town", ["Aldi"]) fails :unknown_tier("town")
   expect shops == Hierarchy.new(["shop"])
 }
+
+test "a hierarchy is only open if it can be, and has one tier and no paths" {
+  expect Hierarchy.new(["shop"]).is_open
+  expect not Hierarchy.new(["shop"], can_be_open: false).is_open
+  expect not Hierarchy.new(["shop"], [["Aldi"]]).is_open
+  expect not Hierarchy.new(["shop", "chain"]).is_open
+}

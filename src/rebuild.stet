@@ -16,11 +16,11 @@ fn rebuild_hierarchy(first: Hierarchy) -> Hierarchy {
   paths = first.paths()
   full = paths.filter(path => path.tier == tiers[0]).map(path => path.names)
   proof full_paths_agree(first, paths, full)
-  var hierarchy = Hierarchy(tiers, full)
+  var hierarchy = Hierarchy(tiers, full, can_be_open: first.is_open)
   proof makes_a_part(first, full, hierarchy)
   for at, path in paths {
     // Every name so far has the groups that it had in the first, so no path can be refused.
-    invariant hierarchy.is_part_of(first) and hierarchy.is_open() == first.is_open()
+    invariant hierarchy.is_part_of(first) and hierarchy.is_open == first.is_open
     invariant every i, each in paths {
       if i < at or each.tier == tiers[0] {
         hierarchy.has_path(tiers.size - each.names.size, each.names)

@@ -84,3 +84,14 @@ test "a rebuilt table keeps to its shops only if the first did" {
   var open = rebuild_totals(first)
   expect open.stop(shop("Tesco"), "closed") succeeds
 }
+
+test "a list of shops can start empty, and is still a list once it's rebuilt" {
+  shops = Hierarchy(["shop"], can_be_open: false)
+  first = Totals(Ladder([shops], [Level { keeps: ["shop"] }]))
+  var table = each(first, rebuild_totals(first))
+  expect table.stop(shop("Aldi"), "closed") fails :unknown_name(_)
+
+  table.add_path("shop", ["Aldi"])
+  expect table.stop(shop("Aldi"), "closed") succeeds
+  expect table.stop(shop("Aldo"), "closed") fails :unknown_name(label) and label == aldo()
+}

@@ -13,7 +13,7 @@ internal proof fn has_one_result(
   require a_before == b_before, a.is_with_path(a_before, path), b.is_with_path(b_before, path)
   claim a == b
 
-  prove a_before.is_open() == b_before.is_open()
+  prove a_before.is_open == b_before.is_open
   prove every depth in 0..a.tiers.size {
     every name: Text { a.above(depth, name) == b.above(depth, name) }
   }
@@ -38,7 +38,7 @@ internal proof fn full_paths_agree(whole: Hierarchy, paths: [TierPath], full: [L
   }
 
   claim agree(whole.tiers, full)
-  claim whole.is_open() == (whole.tiers.size == 1 and full.is_empty())
+  claim if whole.is_open { full.is_empty() }
 }
 
 internal proof fn makes_a_part(whole: Hierarchy, full: [List<Text>], piece: Hierarchy) {
@@ -57,7 +57,7 @@ internal proof fn makes_a_part(whole: Hierarchy, full: [List<Text>], piece: Hier
 
 // A part of a hierarchy that has all of its listed paths is the whole of it.
 internal proof fn paths_hold_every_name(whole: Hierarchy, paths: [TierPath], piece: Hierarchy) {
-  require whole.are_its_paths(paths), piece.is_part_of(whole)
+  require whole.are_its_paths(paths), piece.is_part_of(whole), piece.is_open == whole.is_open
   require every path in paths {
     piece.has_path(whole.tiers.size - path.names.size, path.names)
   }
