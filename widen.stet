@@ -42,4 +42,5 @@ pub type Reason = answer.Reason
 
 // What a refused call fails with.
 pub type Problem = problem.Problem
+pub type Use = problem.Use
 pub type WrongSize = problem.WrongSize

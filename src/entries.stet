@@ -5,7 +5,7 @@ part proofs/entries
 import ./answer { Answer }
 import ./ladder { Ladder, Level, equal_ladders_agree }
 import ./problem { Problem }
-import ./scope { Scope }
+import ./scope { Label, Scope }
 import ./search { Verdict, climb, has_one_answer, is_first_that_decides }
 import ./window { Window }
 
@@ -70,6 +70,15 @@ pub fn Entries.add_path(edit self, tier: Str, path: [Text]) fails Problem {
   claim identical(@entries, old @entries)
 
   @ladder.add_path(tier, path)
+}
+
+// Takes a name out of a tier. It's refused while the name has a name beneath it, or a stop or an
+// entry names it. This looks through the whole table.
+pub fn Entries.remove_name(edit self, tier: Str, name: Str) fails Problem {
+  label = Label { tier, name }
+  position = @ladder.check_removal(label)
+  if @entries.any((scope, _) => scope.labels.has(label)) { fail :name_in_use(label, :entry) }
+  @ladder.remove_name(position, label)
 }
 
 // Ends every search that reaches this scope. An entry that's there is kept, but isn't used.

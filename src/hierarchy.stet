@@ -4,8 +4,8 @@ part proofs/hierarchy
 
 import ./problem { Problem, WrongSize }
 
-// A hierarchy only grows, and a name never moves to another group. Totals depend on that, since
-// they work out an observation's groups again when it's removed.
+// A name keeps its groups until it's taken out, which a table only allows if nothing uses it.
+// Totals depend on that, since they work out an observation's groups again when it's removed.
 pub type Hierarchy {
   pub readonly tiers: List<Text>,  // The narrowest comes first.
 
@@ -102,6 +102,11 @@ pub fn Hierarchy.add_path(edit self, tier: Str, path: [Text]) fails Problem {
   if not @is_open { @store_path(start, path) }
 }
 
+// Takes out a name that has no name beneath it. The groups above it stay.
+internal fn Hierarchy.remove_name(edit self, depth: Size, name: Str) {
+  @ancestors[depth].swap_remove(name)
+}
+
 // Returns a path for each name that has no name beneath it. Those that start at the narrowest tier
 // come first, and within a tier they're sorted by their first name. An open hierarchy has none.
 pub fn Hierarchy.paths(self) -> List<TierPath> {
@@ -150,7 +155,7 @@ fn Hierarchy.leaves(self, depth: Size) -> List<Text> {
 }
 
 // Returns the names at a depth that have a name beneath them.
-fn Hierarchy.parents(self, depth: Size) -> Set<Text> {
+internal fn Hierarchy.parents(self, depth: Size) -> Set<Text> {
   proved require depth < @tiers.size
   claim never panics
   claim every name: Text { result.has(name) == @is_parent(depth, name) }
@@ -224,8 +229,10 @@ internal fn Hierarchy.depth_of(self, tier: Str) -> Size? {
 }
 
 internal fn Hierarchy.knows(self, depth: Size, name: Str) -> Bool {
-  @is_open or @ancestors[depth].has(name)
+  @is_open or @lists(depth, name)
 }
+
+internal fn Hierarchy.lists(self, depth: Size, name: Str) -> Bool { @ancestors[depth].has(name) }
 
 // Returns what a name of the narrowest tier is called at a depth, or none if it isn't known.
 internal fn Hierarchy.generalize(self, name: Str, depth: Size) -> Text? {

@@ -22,7 +22,7 @@ pub data Level {
 }
 
 // Where a tier is: which part of the key it belongs to, and how far up that part's hierarchy.
-type Position { part: Size, depth: Size }
+internal data Position { part: Size, depth: Size }
 
 pub type Ladder {
   pub readonly hierarchies: List<Hierarchy>,
@@ -79,6 +79,21 @@ pub fn Ladder.add_path(edit self, tier: Str, path: [Text]) fails Problem {
 
   position = position_of(@hierarchies, tier)
   @hierarchies[position.part].add_path(tier, path)
+}
+
+// Returns where a name is listed, unless it has a name beneath it or a stop names it. A table then
+// looks for uses of its own, before it calls `remove_name`.
+internal fn Ladder.check_removal(self, label: Label) -> Position fails Problem {
+  position = position_of(@hierarchies, label.tier)
+  hierarchy = @hierarchies[position.part]
+  if not hierarchy.lists(position.depth, label.name) { fail :unknown_name(label) }
+  if hierarchy.parents(position.depth).has(label.name) { fail :name_in_use(label, :name_beneath) }
+  if @stops.any((scope, _) => scope.labels.has(label)) { fail :name_in_use(label, :stop) }
+  position
+}
+
+internal fn Ladder.remove_name(edit self, position: Position, label: Label) {
+  @hierarchies[position.part].remove_name(position.depth, label.name)
 }
 
 // Ends every search that reaches this scope, whatever evidence is there. A stop never expires.

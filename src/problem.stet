@@ -16,6 +16,10 @@ pub type Problem =
   | unknown_name(Label)
   | unreachable(Scope)
   | repeated_id(Text)
+  | name_in_use(Label, Use)
+
+// What keeps a name from being taken out. If several of these apply, the first is given.
+pub type Use = name_beneath | stop | entry | observation
 
 pub data WrongSize { expected: Size, given: Size }
 
@@ -35,6 +39,10 @@ Problem is Shown {
       :unknown_name(label) => "{label} isn't in its hierarchy"
       :unreachable(scope) => "no level would look for {scope}"
       :repeated_id(id) => "there's already an observation with the id {id}"
+      :name_in_use(label, :name_beneath) => "{label} still has a name beneath it"
+      :name_in_use(label, :stop) => "{label} is still named by a stop"
+      :name_in_use(label, :entry) => "{label} is still named by an entry"
+      :name_in_use(label, :observation) => "{label} is still in an observation's key"
     }
   }
 }

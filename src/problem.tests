@@ -1,4 +1,5 @@
 fn message(problem: Problem) -> Text { "{problem}" }
+fn york() -> Label { Label { tier: "town", name: "York" } }
 
 test message {
   :no_tiers                               => "a hierarchy needs at least one tier"
@@ -14,4 +15,8 @@ test message {
   :unknown_name(Label { tier: "town", name: "Hull" }) => "town Hull isn't in its hierarchy"
   :unreachable(Scope([("town", "York")])) => "no level would look for town York"
   :repeated_id("r1")                      => "there's already an observation with the id r1"
+  :name_in_use(york(), :name_beneath)     => "town York still has a name beneath it"
+  :name_in_use(york(), :stop)             => "town York is still named by a stop"
+  :name_in_use(york(), :entry)            => "town York is still named by an entry"
+  :name_in_use(york(), :observation)      => "town York is still in an observation's key"
 }

@@ -6,7 +6,7 @@ import ./answer { Answer }
 import ./ladder { Ladder, Level, equal_ladders_agree }
 import ./poll { Poll, Vote }
 import ./problem { Problem }
-import ./scope { Scope }
+import ./scope { Label, Scope }
 import ./search { Verdict, climb, end_alike, has_one_answer, has_one_ending, is_first_that_decides }
 import ./timeline { Band, Measure, Reading, Timeline }
 import ./total { Total }
@@ -90,7 +90,7 @@ pub fn Totals.remove(edit self, id: Str) -> ignorable Observation? {
 
   observation = try @observations.swap_remove(id)
   scopes = @ladder.scopes_of(observation.key) catch _ {
-    panic("the key was accepted once, and hierarchies only grow")
+    panic("the key was accepted once, and its names can't be taken out")
   }
 
   for at, scope in scopes {
@@ -147,6 +147,20 @@ pub fn Totals.add_path(edit self, tier: Str, path: [Text]) fails Problem {
   claim identical(@observations, old @observations)
 
   @ladder.add_path(tier, path)
+}
+
+// Takes a name out of a tier. It's refused while the name has a name beneath it, or a stop names
+// it, or it's in the key of an observation of any date. This looks through the whole table.
+pub fn Totals.remove_name(edit self, tier: Str, name: Str) fails Problem {
+  label = Label { tier, name }
+  position = @ladder.check_removal(label)
+
+  // A key only has names of the narrowest tiers.
+  if position.depth == 0 and @observations.any((_, each) => each.key[position.part] == name) {
+    fail :name_in_use(label, :observation)
+  }
+
+  @ladder.remove_name(position, label)
 }
 
 // Ends every search that reaches this scope. Its observations still count in other scopes.
