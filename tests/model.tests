@@ -3,7 +3,7 @@
 // which it climbs one parent at a time.
 
 import widen { Answer, Entries, Entry, Found, Hierarchy, Ladder, Level, Miss, Observation }
-import widen { Label, Poll, Problem, Reason, Scope, Stop, TierPath, Total, Totals, Vote }
+import widen { Label, Poll, Problem, Reason, Scope, Stop, TierPath, Total, Totals, Use, Vote }
 import /src/rebuild { rebuild_entries, rebuild_totals }
 
 // Every tier uses the same three names, so that one could be confused with another.
@@ -104,16 +104,18 @@ fn Model.learn(edit self, part: Int, depth: Int, path: [Text]) {
   }
 }
 
+fn Model.is_parent(self, part: Int, depth: Int, name: Name) -> Bool {
+  depth > 0
+    and Name.all.any(child => @parents.get(@label(part, depth - 1, child.name)) == name.name)
+}
+
 fn Model.paths(self, part: Int) -> List<TierPath> {
   var paths = List<TierPath>()
   if @open_parts.has(part) { return paths }
 
   for depth, tier in @tiers[part] {
     for name in Name.all {
-      is_parent = depth > 0
-        and Name.all.any(child => @parents.get(@label(part, depth - 1, child.name)) == name.name)
-
-      if @knows(part, depth, name.name) and not is_parent {
+      if @knows(part, depth, name.name) and not @is_parent(part, depth, name) {
         paths.push(TierPath { tier, names: @fitted(part, depth, [name; 4]) })
       }
     }
@@ -296,6 +298,7 @@ type Step =
   | remove_source(Source)
   | change(Aim, Edit)
   | add_path(part: Small, depth: Small, Path, is_fitted: Bool)
+  | remove_name(part: Small, depth: Small, Name)
   | rebuild
 
 fn World.take_step(edit self, step: Step) {
@@ -322,6 +325,10 @@ fn World.take_step(edit self, step: Step) {
     :add_path(part_pick, depth_pick, names, is_fitted) => if not @model.tiers.is_empty() {
       part = part_pick % @model.tiers.size
       @add_path(part, depth_pick % @model.tiers[part].size, names, is_fitted)
+    }
+    :remove_name(part_pick, depth_pick, name) => if not @model.tiers.is_empty() {
+      part = part_pick % @model.tiers.size
+      @remove_name(part, depth_pick % @model.tiers[part].size, name)
     }
     :rebuild => {
       @totals = rebuild_totals(@totals)
@@ -392,6 +399,56 @@ fn World.add_path(edit self, part: Int, depth: Int, names: Path, is_fitted: Bool
   } else {
     expect @totals.add_path(tier, path) fails :other_parent(_)
     expect @entries.add_path(tier, path) fails :other_parent(_)
+  }
+}
+
+// Returns each use of a name in either table, in the order in which they're reported.
+fn World.uses_of(self, part: Int, depth: Int, name: Name) -> List<Use> {
+  label = @model.label(part, depth, name.name)
+  var found = List<Use>()
+  if @model.is_parent(part, depth, name) { found.push(:name_beneath) }
+  if @model.stops.keys().flat_map(scope => scope.labels).has(label) { found.push(:stop) }
+  if @facts.keys().flat_map(scope => scope.labels).has(label) { found.push(:entry) }
+  if @sightings.values().any(each => @model.label(part, 0, each.key[part].name) == label) {
+    found.push(:observation)
+  }
+
+  found
+}
+
+// The tables have to keep the same names, so if just one refuses, the other is tried on a copy.
+fn World.remove_name(edit self, part: Int, depth: Int, name: Name) {
+  label = @model.label(part, depth, name.name)
+  if @model.open_parts.has(part) or not @model.parents.has(label) {
+    expect @totals.remove_name(label.tier, label.name) fails :unknown_name(given) and given == label
+    expect @entries.remove_name(label.tier, label.name) fails :unknown_name(given)
+      and given == label
+
+    return
+  }
+
+  found = @uses_of(part, depth, name)
+  if found.is_empty() {
+    @totals.remove_name(label.tier, label.name)
+    @entries.remove_name(label.tier, label.name)
+    @model.parents.swap_remove(label)
+    return
+  }
+
+  if found.first_where(each => each != :entry) is some(first) {
+    expect @totals.remove_name(label.tier, label.name) fails given
+      and given == :name_in_use(label, first)
+  } else {
+    var spare = copy @totals
+    expect spare.remove_name(label.tier, label.name) succeeds
+  }
+
+  if found.first_where(each => each != :observation) is some(first) {
+    expect @entries.remove_name(label.tier, label.name) fails given
+      and given == :name_in_use(label, first)
+  } else {
+    var spare = copy @entries
+    expect spare.remove_name(label.tier, label.name) succeeds
   }
 }
 

@@ -174,3 +174,16 @@ test "an observation uses just the names in its key, even if no level keeps them
   expect table.remove_name("town", "York") succeeds
   expect table.remove_name("region", "Wales") succeeds
 }
+
+test "a name beneath is reported before a stop, and a stop before an entry" {
+  var table = Entries<Text>.new(towns())
+  table.put(scope(region("East")), Entry { value: "post", at: now })
+  table.stop(scope(region("East")), "closed")
+  expect table.remove_name("region", "East") fails :name_in_use(_, :name_beneath)
+
+  table.remove_name("town", "Ely")
+  expect table.remove_name("region", "East") fails :name_in_use(_, :stop)
+
+  table.lift_stop(scope(region("East")))
+  expect table.remove_name("region", "East") fails :name_in_use(_, :entry)
+}
