@@ -65,6 +65,15 @@ fn run(count: Int, sources: Int, min_sources: Size) {
   for _ in 0..lookups { misses += table.lookup(["new", "new"], now).misses.size }
   report("lookup at the widest level, with {misses / lookups} misses", lookups, start)
 
+  // A name that isn't in use is the slowest to take out, since every observation is looked at.
+  start = Clock.monotonic()
+  for _ in 0..slow_lookups {
+    table.add_path("town", ["new", "r0"])
+    table.remove_name("town", "new")
+  }
+
+  report("take a name out", slow_lookups, start)
+
   start = Clock.monotonic()
   report("remove", table.remove_where(_ => true), start)
 }

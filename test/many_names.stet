@@ -1,4 +1,5 @@
 // Lists the paths of a large hierarchy that was given them out of order, and rebuilds its table.
+// It then takes a region's towns out, and the region.
 
 import widen { Hierarchy, Ladder, Level, Observation, Scope, Totals }
 import /src/rebuild { rebuild_totals }
@@ -36,4 +37,29 @@ fn main() {
       panic("the rebuilt table has another answer for {town(n)}")
     }
   }
+
+  take_out_first_region(edit first)
+  left = expected.filter(path => not path.has(region(0)))
+  if first.ladder.hierarchies[0].paths().map(path => path.names) != left {
+    panic("expected every path but those of the first region")
+  }
+}
+
+fn take_out_first_region(edit table: Totals) {
+  for n in 0..towns by regions / 2 {
+    if not is_in_use(edit table, "region", region(0))
+        or not is_in_use(edit table, "town", town(n)) {
+      panic("expected {town(n)} and its region to be in use")
+    }
+
+    table.remove("{n}")
+    table.remove_name("town", town(n))
+  }
+
+  table.remove_name("region", region(0))
+}
+
+fn is_in_use(edit table: Totals, tier: Str, name: Str) -> Bool {
+  table.remove_name(tier, name) catch :name_in_use(_, _) { return true }
+  false
 }
