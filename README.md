@@ -35,7 +35,7 @@ level 1 (category dairy, region North): 110p
 demo/main.stet goes on to stops and removal.
 
 ## The pieces
-- A **Hierarchy** lists the tiers of one part of the key, narrowest first, and paths through them. A name has one parent, so two towns need different names. It knows just the names in those paths, and any that `add_path` adds. The exception is an *open* hierarchy, which is made with one tier and no paths, as in `Hierarchy(["shop"])`. That accepts any name, and always will, so `add_path` leaves it as it is. `is_open` tells you which kind you have, and `Hierarchy(["shop"], can_be_open: false)` starts a list with no names yet.
+- A **Hierarchy** lists the tiers of one part of the key, narrowest first, and paths through them. A name has one parent, so two towns need different names. It knows just the names in those paths, and any that `add_path` adds, until they're taken out. The exception is an *open* hierarchy, which is made with one tier and no paths, as in `Hierarchy(["shop"])`. That accepts any name, and always will, so `add_path` leaves it as it is. `is_open` tells you which kind you have, and `Hierarchy(["shop"], can_be_open: false)` starts a list with no names yet.
 - A **Level** names the tiers that it keeps, and drops the other parts. It may ask for `min_sources`, a `max_age` and a [`max_spread`](#votes-and-a-limit-on-spread). Levels are tried in order and numbered from 0. Two can keep the same tiers, to try this week and then this year.
 - A **Scope** is what a key becomes at a level, such as `Scope([("category", "dairy"), ("region", "North")])`. Entries and stops are put at scopes.
 - A **Ladder** holds the hierarchies and levels, and you make one of two tables from it.
@@ -49,6 +49,7 @@ demo/main.stet goes on to stops and removal.
 | Both | `lookup(key, now)` | Returns an outcome, and a miss for each level before it. |
 | | `stop(scope, note)`, `lift_stop(scope)` | Ends any search that reaches the scope, with no value and no fallback. A misspelled key [can pass one](#stops-and-unknown-names). |
 | | `add_path(tier, path)` | Adds a name, as in `add_path("product", ["kefir", "dairy"])`. |
+| | `remove_name(tier, name)` | [Takes a name out](#taking-a-name-out), unless it's in use. |
 | | `ladder.hierarchies[part].paths()` | Lists the paths for one part of the key, as they stand now. |
 
 A miss's reason is `:unknown_name`, `:no_entry`, `:in_future`, `:too_old(age)`, `:too_few_sources(found, needed)` or `:too_much_spread(low, median, high, limit)`. If several apply, it's the first of those. A call that's refused fails with a `Problem`.
@@ -178,6 +179,48 @@ leeds: may have passed a stop
 ```
 No name is unknown to an open hierarchy, so there a misspelled stop is accepted, and a misspelled key has no such miss. List the names of any part that you put stops on.
 
+## Taking a name out
+`remove_name(tier, name)` takes one name out of either kind of table. From then on it's unknown, like a name that you never added, and you can add it again in any group. The groups above it stay, and so does the same name at another tier.
+
+It's refused with `:unknown_tier` if there's no such tier, and with `:unknown_name` if the name isn't listed there. An open hierarchy lists none. While the name is in use, it's refused with `:name_in_use(label, use)`, which gives the first of these that applies:
+
+| `Use` | What to clear away |
+|-|-|
+| `:name_beneath` | Each name beneath it. |
+| `:stop` | Each stop that names it. One on a group above it doesn't count. |
+| `:entry` | Each entry that names it. One on a group above it doesn't count. |
+| `:observation` | Each observation that has it in its key, whatever the date. |
+
+This moves a town that was put in the wrong region:
+
+```stet
+import local/widen { Hierarchy, Ladder, Level, Observation, Totals }
+
+fn main() {
+  places = Hierarchy(["town", "region"], [["Leeds", "North"], ["Hull", "East"]])
+  var prices = Totals(Ladder([places], [Level { keeps: ["region"] }]))
+  prices.add("receipt 1", Observation { key: ["Hull"], value: 100, source: "ann", at: Clock.now() })
+  prices.remove_name("town", "Hull") catch problem { Console.print("{problem}") }
+
+  in_hull = prices.observations.filter((_, observation) => observation.key[0] == "Hull")
+  for id, _ in in_hull { prices.remove(id) }
+  prices.remove_name("town", "Hull")
+  prices.add_path("town", ["Hull", "North"])
+  for id, observation in in_hull { prices.add(id, observation) }
+
+  for path in prices.ladder.hierarchies[0].paths() {
+    Console.print("{path.tier}: {path.names.join(", ")}")
+  }
+}
+```
+```
+town Hull is still in an observation's key
+town: Hull, North
+town: Leeds, North
+region: East
+```
+**A key with a name that was taken out no longer meets a stop on its old group,** just as [any unknown name](#stops-and-unknown-names) doesn't. A one-tier hierarchy that loses its last name doesn't become open, so [save its `is_open`](#saving-and-rebuilding).
+
 ## Saving and rebuilding
 The package reads no clock and saves nothing, but you can read all that it takes to rebuild a table: each hierarchy's `tiers`, `is_open` and `paths()`, the ladder's `levels` and `stops`, and the table's `observations` or `entries`. Save those in any format, with each level's `max_spread`.
 
@@ -241,6 +284,8 @@ With a million observations and four levels, bench/main.stet took about 10 µs f
 
 Working out votes visits every fresh observation in the scope. With a million fresh observations in one scope, a lookup by vote took about 50 ms for up to 50 sources, 130 ms for 50,000, and 0.6 s where each had a source of its own. **A plain `lookup` takes as long at a level that has a `max_spread`,** once that level has enough sources. A level with no limit costs it nothing extra.
 
+Taking a name out looks through the whole table, and took 25 to 50 ms with a million observations.
+
 ## What's proved
 **Lookups**
 - A lookup ends at the first level that qualifies or has a stop, and a stop wins over any evidence at its level. Each earlier level has one miss, and its reason is true. A lookup only fails if the key has the wrong number of parts.
@@ -288,6 +333,6 @@ src/laws.stet and src/rebuild.stet have the rules that span several calls, src/p
 - That `mean` rounds half to even if you name no way.
 - That `float_mean` lies between the least value and the greatest.
 - That the examples on this page print what's shown (test/readme.sh).
-- That a scope of 300,000 observations works (test/large.stet), and so do a lookup by vote of a million (test/many_votes.stet) and rebuilding a table with 200,000 names (test/many_names.stet). Speed and memory are only measured, by hand.
+- That a scope of 300,000 observations works (test/large.stet), and so do a lookup by vote of a million (test/many_votes.stet) and rebuilding a table with 200,000 names and taking some out (test/many_names.stet). Speed and memory are only measured, by hand.
 
 Both tables, and both kinds of lookup, are compared with a slow model (tests/model.tests), on generated ladders of up to three hierarchies with up to four tiers each, open ones and limits on spread included, as observations, entries, stops and names change, and as the tables are rebuilt.
