@@ -75,6 +75,18 @@ pub fn Entries.add_path(edit self, tier: Str, path: [Text]) fails Problem {
 // Takes a name out of a tier. It's refused while the name has a name beneath it, or a stop or an
 // entry names it. This looks through the whole table.
 pub fn Entries.remove_name(edit self, tier: Str, name: Str) fails Problem {
+  spec named = Label { tier, name }
+
+  claim never panics
+  claim succeeds
+    == ((old @ladder).can_lose(named)
+      and every scope, _ in @entries { not scope.labels.has(named) })
+  claim if succeeds { @ladder.is_without(old @ladder, named) }
+  claim identical(@entries, old @entries) and identical(@ladder.stops, old @ladder.stops)
+  claim every key: List<Text> {
+    if not (old @ladder).is_in_key(named, key) { @ladder.widens_like(old @ladder, key) }
+  }
+
   label = Label { tier, name }
   position = @ladder.check_removal(label)
   if @entries.any((scope, _) => scope.labels.has(label)) { fail :name_in_use(label, :entry) }

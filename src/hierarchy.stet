@@ -104,7 +104,33 @@ pub fn Hierarchy.add_path(edit self, tier: Str, path: [Text]) fails Problem {
 
 // Takes out a name that has no name beneath it. The groups above it stay.
 internal fn Hierarchy.remove_name(edit self, depth: Size, name: Str) {
+  proved require @is_leaf(depth, name)
+  claim never panics
+  claim @is_without(old self, depth, name)
+
+  // Every other name of the narrowest tier generalizes as it did.
+  claim every other: Text {
+    every at: Size {
+      every group: Text {
+        if depth > 0 or other != name {
+          @is_under(other, at, group) == (old self).is_under(other, at, group)
+        }
+      }
+    }
+  }
+
+  proof a_leaf_is_no_group(self, depth, name)
   @ancestors[depth].swap_remove(name)
+  prove every at: Int {
+    every other: Text {
+      names_above(@ancestors, at, other)
+        == if at == depth and other == name { none } else { names_above(old @ancestors, at, other) }
+    }
+  }
+
+  prove every at in 0..@tiers.size {
+    every other: Text { is_linked(@ancestors, at, other) }
+  }
 }
 
 // Returns a path for each name that has no name beneath it. Those that start at the narrowest tier
@@ -312,7 +338,7 @@ internal spec fn Hierarchy.has_path(self, start: Int, path: [Text]) -> Bool {
 }
 
 // Whether a name is known at a depth, and has no name beneath it.
-spec fn Hierarchy.is_leaf(self, depth: Int, name: Str) -> Bool {
+internal spec fn Hierarchy.is_leaf(self, depth: Int, name: Str) -> Bool {
   @above(depth, name) is not none and not @is_parent(depth, name)
 }
 
@@ -397,4 +423,14 @@ spec fn Hierarchy.only_adds(self, before: Hierarchy, path: [Text]) -> Bool {
         }
       }
     }
+}
+
+// Whether this is an earlier hierarchy with one name taken out, and no other change.
+internal spec fn Hierarchy.is_without(self, before: Hierarchy, depth: Int, name: Str) -> Bool {
+  @tiers == before.tiers and @is_open == before.is_open and every at in 0..@tiers.size {
+    every other: Text {
+      @above(at, other)
+        == if at == depth and other == name { none } else { before.above(at, other) }
+    }
+  }
 }

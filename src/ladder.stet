@@ -84,6 +84,16 @@ pub fn Ladder.add_path(edit self, tier: Str, path: [Text]) fails Problem {
 // Returns where a name is listed, unless it has a name beneath it or a stop names it. A table then
 // looks for uses of its own, before it calls `remove_name`.
 internal fn Ladder.check_removal(self, label: Label) -> Position fails Problem {
+  claim never panics
+  claim succeeds == @can_lose(label)
+  claim if succeeds { is_at(@hierarchies, result, label.tier) }
+  claim if succeeds {
+    every key: List<Text> {
+      @is_in_key(label, key) == (result.depth == 0 and key.get(result.part) == label.name)
+    }
+  }
+
+  proof a_tier_has_one_position(@hierarchies)
   position = position_of(@hierarchies, label.tier)
   hierarchy = @hierarchies[position.part]
   if not hierarchy.lists(position.depth, label.name) { fail :unknown_name(label) }
@@ -93,6 +103,19 @@ internal fn Ladder.check_removal(self, label: Label) -> Position fails Problem {
 }
 
 internal fn Ladder.remove_name(edit self, position: Position, label: Label) {
+  proved require @can_lose(label) and is_at(@hierarchies, position, label.tier)
+  claim never panics
+  claim @is_without(old self, label)
+  claim every key: List<Text> {
+    if not (old self).is_in_key(label, key) { @widens_like(old self, key) }
+  }
+
+  // No stop or entry can name it now, even if it was the last in its list. Others are as they were.
+  claim every scope: Scope {
+    @can_hold(scope) == ((old self).can_hold(scope) and not scope.labels.has(label))
+  }
+
+  proof a_tier_has_one_position(@hierarchies)
   @hierarchies[position.part].remove_name(position.depth, label.name)
 }
 
@@ -308,6 +331,36 @@ internal spec fn Ladder.is_with_path(self, before: Ladder, tier: Str, path: [Tex
     }
 }
 
+// Whether a name is listed at its tier, and has no name beneath it, and no stop names it.
+internal spec fn Ladder.can_lose(self, label: Label) -> Bool {
+  (any position: Position {
+    is_at(@hierarchies, position, label.tier)
+      and @hierarchies[position.part].is_leaf(position.depth, label.name)
+  }) and every scope, _ in @stops { not scope.labels.has(label) }
+}
+
+// Whether a name is one of a key's own, and not just a group that the key is in.
+internal spec fn Ladder.is_in_key(self, label: Label, key: [Text]) -> Bool {
+  any part, hierarchy in @hierarchies {
+    hierarchy.tiers[0] == label.tier and key.get(part) == label.name
+  }
+}
+
+// Whether this is an earlier ladder with a name taken out of one hierarchy, and no other change.
+internal spec fn Ladder.is_without(self, before: Ladder, label: Label) -> Bool {
+  @levels == before.levels
+    and @kept == before.kept
+    and identical(@stops, before.stops)
+    and @hierarchies.size == before.hierarchies.size
+    and every part, was in before.hierarchies {
+      if was.tiers.find(label.tier) is some(depth) {
+        @hierarchies[part].is_without(was, depth, label.name)
+      } else {
+        identical(@hierarchies[part], was)
+      }
+    }
+}
+
 // Whether this is an earlier ladder with a scope's stop set or lifted, and no other change.
 internal spec fn Ladder.is_with_stop(self, before: Ladder, scope: Scope, note: Text?) -> Bool {
   identical(self, Ladder { ..before, stops: @stops })
@@ -446,5 +499,17 @@ internal spec fn Ladder.extends(self, before: Ladder) -> Bool {
     if before.places(key) {
       @places(key) and every scope: Scope { @covers(scope, key) == before.covers(scope, key) }
     }
+  }
+}
+
+// Whether a key has the same scope at each level on another ladder, or lacks the same name there.
+internal spec fn Ladder.widens_like(self, other: Ladder, key: [Text]) -> Bool {
+  every level: Int {
+    (every scope: Scope {
+      @widens_to(key, level, scope) == other.widens_to(key, level, scope)
+    })
+      and every label: Label {
+        @first_lacks(key, level, label) == other.first_lacks(key, level, label)
+      }
   }
 }

@@ -152,6 +152,18 @@ pub fn Totals.add_path(edit self, tier: Str, path: [Text]) fails Problem {
 // Takes a name out of a tier. It's refused while the name has a name beneath it, or a stop names
 // it, or it's in the key of an observation of any date. This looks through the whole table.
 pub fn Totals.remove_name(edit self, tier: Str, name: Str) fails Problem {
+  spec named = Label { tier, name }
+
+  claim never panics
+  claim succeeds
+    == ((old @ladder).can_lose(named)
+      and every _, each in @observations { not (old @ladder).is_in_key(named, each.key) })
+  claim if succeeds { @ladder.is_without(old @ladder, named) }
+  claim identical(@observations, old @observations) and identical(@ladder.stops, old @ladder.stops)
+  claim every key: List<Text> {
+    if not (old @ladder).is_in_key(named, key) { @ladder.widens_like(old @ladder, key) }
+  }
+
   label = Label { tier, name }
   position = @ladder.check_removal(label)
 
@@ -160,7 +172,9 @@ pub fn Totals.remove_name(edit self, tier: Str, name: Str) fails Problem {
     fail :name_in_use(label, :observation)
   }
 
+  spec before = @ladder
   @ladder.remove_name(position, label)
+  proof observed_alike(@observations, @ladder, before)
 }
 
 // Ends every search that reaches this scope. Its observations still count in other scopes.

@@ -87,3 +87,29 @@ proof fn leaves_hold_a_tier(whole: Hierarchy, piece: Hierarchy, depth: Int) {
 
   if depth > 0 { leaves_hold_a_tier(whole, piece, depth - 1) }
 }
+
+// A name with none directly beneath it has none further down either.
+proof fn a_leaf_is_no_group(hierarchy: Hierarchy, depth: Int, leaf: Str) {
+  require hierarchy.is_leaf(depth, leaf)
+  claim every below in 0..depth {
+    every name: Text {
+      if hierarchy.above(below, name) is some(groups) { groups[depth - below - 1] != leaf }
+    }
+  } by {
+    if hierarchy.above(below, name) is some(groups) {
+      a_group_is_a_parent(hierarchy, below, name, depth - below - 1)
+    }
+  }
+}
+
+proof fn a_group_is_a_parent(hierarchy: Hierarchy, depth: Int, name: Str, at: Int) {
+  claim if hierarchy.above(depth, name) is some(groups) and 0 <= at < groups.size {
+    hierarchy.is_parent(depth + 1 + at, groups[at])
+  }
+
+  decreases at
+
+  if hierarchy.above(depth, name) is some(groups) and 0 < at < groups.size {
+    a_group_is_a_parent(hierarchy, depth + 1, groups[0], at - 1)
+  }
+}
