@@ -2,7 +2,7 @@
 
 part proofs/ladder
 
-import ./hierarchy { Hierarchy, first_repeat, has_one_result }
+import ./hierarchy { Hierarchy, first_repeat, has_one_result, has_the_same_leaves, leaves_one_rest }
 import ./problem { Problem, WrongSize }
 import ./scope { Label, Scope }
 
@@ -500,6 +500,11 @@ internal spec fn Ladder.extends(self, before: Ladder) -> Bool {
       @places(key) and every scope: Scope { @covers(scope, key) == before.covers(scope, key) }
     }
   }
+}
+
+// Whether a key's search tries the same levels, scopes and stops on another ladder.
+internal spec fn Ladder.searches_like(self, other: Ladder, key: [Text]) -> Bool {
+  @levels == other.levels and identical(@stops, other.stops) and @widens_like(other, key)
 }
 
 // Whether a key has the same scope at each level on another ladder, or lacks the same name there.

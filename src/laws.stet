@@ -2,13 +2,14 @@
 // proved.
 
 import ./answer { Answer }
-import ./entries { Entries, Entry }
+import ./entries { Entries, Entry, same_entry_found }
 import ./hierarchy { Hierarchy }
 import ./ladder { Ladder, equal_ladders_accept, met_in_any_form, refuses_an_unknown_name }
-import ./ladder { same_path_added, same_stop_set }
+import ./ladder { equal_ladders_lose, same_name_removed, same_path_added, same_stop_set }
 import ./scope { Label, Scope }
 import ./total { Total }
 import ./totals { Observation, Totals, history_is_ignored, votes_ignore_history }
+import ./totals { same_poll_found, same_total_found }
 
 // Removing an observation gives the answers that there would have been without it, whatever else
 // was changed in between.
@@ -44,6 +45,42 @@ pub fn remove_restores(
   expected_votes = without_it.lookup_by_vote(key, now)
   proof votes_ignore_history(with_it, without_it, key, now)
   restored == expected and restored_votes == expected_votes
+}
+
+// Taking a name out changes no answer for a key that doesn't have it, whether or not it's refused.
+pub fn other_keys_keep_their_totals(
+  before: Totals,
+  label: Label,
+  key: [Text],
+  now: Moment,
+) -> Bool {
+  claim succeeds == (key.size == before.ladder.hierarchies.size)
+  claim if succeeds { result or before.ladder.is_in_key(label, key) }
+
+  var after = copy before
+  after.remove_name(label.tier, label.name) catch _ {}
+  has_same_total = after.lookup(key, now) == before.lookup(key, now)
+  proof same_total_found(after, before, key, now)
+
+  has_same_poll = after.lookup_by_vote(key, now) == before.lookup_by_vote(key, now)
+  proof same_poll_found(after, before, key, now)
+  has_same_total and has_same_poll
+}
+
+pub fn other_keys_keep_their_entries(
+  before: Entries<Int>,
+  label: Label,
+  key: [Text],
+  now: Moment,
+) -> Bool {
+  claim succeeds == (key.size == before.ladder.hierarchies.size)
+  claim if succeeds { result or before.ladder.is_in_key(label, key) }
+
+  var after = copy before
+  after.remove_name(label.tier, label.name) catch _ {}
+  has_same_entry = after.lookup(key, now) == before.lookup(key, now)
+  proof same_entry_found(after, before, key, now)
+  has_same_entry
 }
 
 // A stop that was accepted is met by every key beneath it, until it's replaced or lifted.
@@ -168,6 +205,7 @@ pub type Change =
   | remove(Text)
   | remove_where(matching: List<Observation>)  // Any test amounts to a list of what passes it.
   | add_path(Text, List<Text>)
+  | remove_name(Label)
   | stop(Scope, Text)
   | lift_stop(Scope)
 
@@ -177,17 +215,22 @@ inline fn apply(edit table: Totals, change: Change) {
     :remove(id) => table.remove(id)
     :remove_where(matching) => table.remove_where(each => matching.has(each))
     :add_path(tier, path) => table.add_path(tier, path) catch _ {}
+    :remove_name(label) => table.remove_name(label.tier, label.name) catch _ {}
     :stop(scope, note) => table.stop(scope, note) catch _ {}
     :lift_stop(scope) => _ = table.lift_stop(scope) catch _ {}
   }
 }
 
-// An add under the id itself is skipped, since only the second table would accept it.
+// An add under the id itself is skipped, since only the second table would accept it. So is taking
+// out a name that's in that observation's key, while it's there.
 fn apply_to_both(edit a: Totals, edit b: Totals, id: Str, change: Change) {
   proved require only_adds(a, b, id)
   claim only_adds(a, b, id)
 
   if change is :add(other, _) and other == id { return }
+  if change is :remove_name(label) and a.observations.get(id) is some(extra) {
+    if has_in_key(a.ladder, extra.key, label) { return }
+  }
 
   spec a_before = a.ladder
   spec b_before = b.ladder
@@ -198,6 +241,10 @@ fn apply_to_both(edit a: Totals, edit b: Totals, id: Str, change: Change) {
     match change {
       :add(_, _) | :remove(_) | :remove_where(_) => {}
       :add_path(tier, path) => same_path_added(a_before, b_before, a.ladder, b.ladder, tier, path)
+      :remove_name(label) => {
+        equal_ladders_lose(a_before, b_before, label)
+        same_name_removed(a_before, b_before, a.ladder, b.ladder, label)
+      }
       :stop(scope, note) => same_stop_set(a_before, b_before, a.ladder, b.ladder, scope, note)
       :lift_stop(scope) => same_stop_set(a_before, b_before, a.ladder, b.ladder, scope, none)
     }
@@ -208,6 +255,16 @@ fn apply_to_both(edit a: Totals, edit b: Totals, id: Str, change: Change) {
 fn has_label(tiers: [Text], path: [Text], label: Label) -> Bool {
   depth = tiers.find(label.tier) else return false
   path.get(depth + path.size - tiers.size) == label.name
+}
+
+fn has_in_key(ladder: Ladder, key: [Text], label: Label) -> Bool {
+  claim result == ladder.is_in_key(label, key)
+
+  for part, hierarchy in ladder.hierarchies {
+    if hierarchy.tiers[0] == label.tier and key.get(part) == label.name { return true }
+  }
+
+  false
 }
 
 fn has_same_labels(a: Scope, b: Scope) -> Bool {

@@ -1,6 +1,6 @@
 // A table of observations, each of which is totaled at every level.
 
-part proofs/totals, proofs/votes
+part proofs/names, proofs/totals, proofs/votes
 
 import ./answer { Answer }
 import ./ladder { Ladder, Level, equal_ladders_agree }

@@ -19,6 +19,31 @@ internal proof fn has_one_result(
   }
 }
 
+// So does taking a name out.
+internal proof fn leaves_one_rest(
+  a_before: Hierarchy,
+  b_before: Hierarchy,
+  a: Hierarchy,
+  b: Hierarchy,
+  depth: Int,
+  name: Str,
+) {
+  require a_before == b_before
+  require a.is_without(a_before, depth, name), b.is_without(b_before, depth, name)
+  claim a == b
+
+  prove every at in 0..a.tiers.size {
+    every other: Text { a.above(at, other) == b.above(at, other) }
+  }
+}
+
+internal proof fn has_the_same_leaves(a: Hierarchy, b: Hierarchy, depth: Int, name: Str) {
+  require a == b
+  claim a.is_leaf(depth, name) == b.is_leaf(depth, name)
+
+  prove every child: Text { a.above(depth - 1, child) == b.above(depth - 1, child) }
+}
+
 // Whether each name that this hierarchy has is in another, with the same groups.
 internal spec fn Hierarchy.is_part_of(self, whole: Hierarchy) -> Bool {
   @tiers == whole.tiers and every depth in 0..@tiers.size {

@@ -86,6 +86,25 @@ internal proof fn equal_ladders_accept(a: Ladder, b: Ladder) {
   equal_ladders_agree(a, b)
 }
 
+internal proof fn equal_ladders_lose(a: Ladder, b: Ladder, label: Label) {
+  require a == b
+  claim a.can_lose(label) == b.can_lose(label)
+  claim every key: List<Text> { a.is_in_key(label, key) == b.is_in_key(label, key) }
+
+  prove every part in 0..a.hierarchies.size {
+    every depth: Size {
+      a.hierarchies[part].is_leaf(depth, label.name)
+        == b.hierarchies[part].is_leaf(depth, label.name)
+    }
+  } by {
+    has_the_same_leaves(a.hierarchies[part], b.hierarchies[part], depth, label.name)
+  }
+
+  prove every position: Position {
+    is_at(a.hierarchies, position, label.tier) == is_at(b.hierarchies, position, label.tier)
+  }
+}
+
 internal proof fn same_path_added(
   a_before: Ladder,
   b_before: Ladder,
@@ -112,6 +131,32 @@ internal proof fn same_path_added(
 
     prove every level in 0..a.levels.size { a.kept[level] == b.kept[level] } by {
       positions_agree(a.hierarchies, a.kept[level], b.kept[level], a.levels[level].keeps)
+    }
+  }
+}
+
+internal proof fn same_name_removed(
+  a_before: Ladder,
+  b_before: Ladder,
+  a: Ladder,
+  b: Ladder,
+  label: Label,
+) {
+  require a_before == b_before
+  claim if a.is_without(a_before, label) and b.is_without(b_before, label) { a == b }
+
+  if a.is_without(a_before, label) and b.is_without(b_before, label) {
+    prove every part in 0..a.hierarchies.size { a.hierarchies[part] == b.hierarchies[part] } by {
+      if a_before.hierarchies[part].tiers.find(label.tier) is some(depth) {
+        leaves_one_rest(
+          a_before.hierarchies[part],
+          b_before.hierarchies[part],
+          a.hierarchies[part],
+          b.hierarchies[part],
+          depth,
+          label.name,
+        )
+      }
     }
   }
 }

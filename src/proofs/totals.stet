@@ -225,19 +225,6 @@ proof fn same_measures(a: Totals, b: Totals, scope: Scope) {
   }
 }
 
-proof fn observed_alike(observations: Map<Text, Observation>, a: Ladder, b: Ladder) {
-  require every _, each in observations { a.widens_like(b, each.key) }
-  claim every scope: Scope {
-    every measure: Measure {
-      observed(observations, a, scope, measure) == observed(observations, b, scope, measure)
-    }
-  } by {
-    prove every each in observations.values() {
-      a.covers(scope, each.key) == b.covers(scope, each.key)
-    }
-  }
-}
-
 proof fn counts_are_bounded(table: Totals, scope: Scope, now: Moment) {
   spec past = table.measure(scope, :count(Window { now, max_age: none }))
   claim past <= table.measure(scope, :all)
