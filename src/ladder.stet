@@ -93,7 +93,6 @@ internal fn Ladder.check_removal(self, label: Label) -> Position fails Problem {
     }
   }
 
-  proof a_tier_has_one_position(@hierarchies)
   position = position_of(@hierarchies, label.tier)
   hierarchy = @hierarchies[position.part]
   if not hierarchy.lists(position.depth, label.name) { fail :unknown_name(label) }

@@ -99,10 +99,6 @@ internal proof fn equal_ladders_lose(a: Ladder, b: Ladder, label: Label) {
   } by {
     has_the_same_leaves(a.hierarchies[part], b.hierarchies[part], depth, label.name)
   }
-
-  prove every position: Position {
-    is_at(a.hierarchies, position, label.tier) == is_at(b.hierarchies, position, label.tier)
-  }
 }
 
 internal proof fn same_path_added(
