@@ -293,9 +293,9 @@ Taking a name out looks through the whole table, and took 25 to 50 ms with a mil
 - A key's scope at a level has just the tiers that the level declared, each with the key's group in the path that you gave.
 
 **Observations**
-- A total counts each fresh observation in its scope once, and nothing else. An observation that was accepted has a scope at every level, and adding a name never changes those.
+- A total counts each fresh observation in its scope once, and nothing else. An observation that was accepted has a scope at every level, and adding a name or taking one out never changes those.
 - Two tables with the same levels, hierarchies, stops and observations give the same answers, misses included, however they came by them.
-- Removing an observation gives the answers that there would have been without it, whatever observations, names and stops were changed in between.
+- Removing an observation gives the answers that there would have been without it, whatever observations, names and stops were changed in between. A name in its key that couldn't be taken out meanwhile is still there.
 - `mean` never panics, and is the exact mean rounded in the way that you name, ties included.
 
 **Votes and spread**
@@ -306,8 +306,14 @@ Taking a name out looks through the whole table, and took 25 to 50 ms with a mil
 
 **Stops and entries**
 - One is accepted exactly when some level keeps just its tiers and its names are known. That includes every scope that a lookup can reach.
-- If you listed a hierarchy's names, none is ever accepted with a name that you didn't list or add.
+- If you listed a hierarchy's names, none is ever accepted with a name that you didn't list or add, even once they've all been taken out.
 - One that's accepted is met by every key beneath it, at each such level that the search gets to, in whatever order you gave its labels. No other key meets it.
+
+**Taking a name out**
+- It's accepted exactly when the name is listed at that tier and has none of the four uses. Which use a refusal gives is only tested.
+- The name is then no longer listed, and every other name is, with the groups that it had.
+- It never loses or changes an observation, an entry or a stop.
+- A key that doesn't have the name gets the same answers as before, misses included, from both kinds of table and both kinds of lookup.
 
 **Paths and rebuilding**
 - `paths()` has one path for each name that has no name beneath it, and no others, in the order given above. Each has the name's own tier and groups.
@@ -315,8 +321,8 @@ Taking a name out looks through the whole table, and took 25 to 50 ms with a mil
 
 **Changes**
 - A hierarchy or a ladder holds what you declared and nothing more. It's refused exactly when it breaks a rule, and so is a path or an observation.
-- A hierarchy is open exactly when it's made with one tier and no paths, and `can_be_open` isn't false. `add_path` never opens or closes one, and leaves an open one as it was.
-- Each call that changes a table changes just the observations, entry, stop or path that it names. `get`, `put`, `remove` and `lift_stop` return what was there.
+- A hierarchy is open exactly when it's made with one tier and no paths, and `can_be_open` isn't false. Neither `add_path` nor `remove_name` ever opens or closes one, and both leave an open one as it was.
+- Each call that changes a table changes just the observations, entry, stop, path or name that it's given. `get`, `put`, `remove` and `lift_stop` return what was there.
 - A refused call leaves a table as it was.
 - No call that makes, changes, lists or searches a hierarchy, a ladder or a table panics, unless memory runs out. In particular, a removal always finds its observation in each total.
 
