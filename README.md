@@ -290,29 +290,29 @@ Taking a name out looks through the whole table, and took 25 to 50 ms with a mil
 **Lookups**
 - A lookup ends at the first level that qualifies or has a stop, and a stop wins over any evidence at its level. Each earlier level has one miss, and its reason is true. A lookup only fails if the key has the wrong number of parts.
 - A value is never too old, dated after the lookup, or from fewer different sources than its level asks for.
-- A key's scope at a level has just the tiers that the level declared, each with the key's group in the path that you gave.
+- At each level, a key widens to just the tiers that the level keeps, by the paths that you gave.
 
 **Observations**
-- A total counts each fresh observation in its scope once, and nothing else. An observation that was accepted has a scope at every level, and adding a name or taking one out never changes those.
+- A total counts each fresh observation in its scope once, and nothing else. An observation that was accepted has a scope at every level, and adding a name or taking one out never moves it to another.
 - Two tables with the same levels, hierarchies, stops and observations give the same answers, misses included, however they came by them.
-- Removing an observation gives the answers that there would have been without it, whatever observations, names and stops were changed in between. A name in its key that couldn't be taken out meanwhile is still there.
+- Removing an observation gives the answers that there would have been without it, whatever observations, names and stops were changed in between. But a call that was refused because of it stays refused, such as adding another under its id or taking its town out.
 - `mean` never panics, and is the exact mean rounded in the way that you name, ties included.
 
 **Votes and spread**
 - Each source with fresh observations in the scope has just one vote, which is the middle of their values and gives their count. Nobody else has one. The order of the votes, the median, the low, the high and the newest time are as described above.
-- If fewer than half of the sources at the answering level are bad, then whatever and however much they report, the median lies between the least and the greatest fresh value that the others reported in that scope.
+- If fewer than half of the sources at the answering level are bad, then whatever and however much they report, the median lies between the least and the greatest fresh value that the others reported in that scope. A bad source can still change which level answers, by making up the number of sources or by widening the spread.
 - Both kinds of lookup fail for the same keys, and otherwise end at the same level, with the same misses and the same stop. So the rules here on lookups, stops, removal and rebuilding hold for both.
 - A level misses for its spread exactly when it has no stop, no other reason applies, and its votes are over its limit. The comparison is exact and never overflows, and the miss has the true low, median, high and limit. A fixed entry never misses for its spread.
 
 **Stops and entries**
-- One is accepted exactly when some level keeps just its tiers and its names are known. That includes every scope that a lookup can reach.
-- If you listed a hierarchy's names, none is ever accepted with a name that you didn't list or add, even once they've all been taken out.
-- One that's accepted is met by every key beneath it, at each such level that the search gets to, in whatever order you gave its labels. No other key meets it.
+- A stop or an entry is accepted exactly when some level keeps just its tiers and its names are known. That includes every scope that a lookup can reach.
+- Unless a hierarchy is open, no stop or entry is accepted with a name that it doesn't list now, even if it lists none.
+- A key meets a stop or an entry exactly when the key is beneath it and the search gets to a level that keeps just its tiers. The order of its labels doesn't matter. A misspelled name, or one that was taken out, is beneath no group, so it [can pass a stop](#stops-and-unknown-names).
 
 **Taking a name out**
-- It's accepted exactly when the name is listed at that tier and has none of the four uses. Which use a refusal gives is only tested.
-- The name is then no longer listed, and every other name is, with the groups that it had.
-- It never loses or changes an observation, an entry or a stop.
+- A name can be taken out exactly when it's listed at that tier, has no name beneath it, and is in no stop, entry or observation's key.
+- The name is then no longer listed. Every other name stays, in the groups that it had.
+- Taking it out never loses or changes an observation, an entry or a stop.
 - A key that doesn't have the name gets the same answers as before, misses included, from both kinds of table and both kinds of lookup.
 
 **Paths and rebuilding**
@@ -320,22 +320,25 @@ Taking a name out looks through the whole table, and took 25 to 50 ms with a mil
 - Rebuilding either kind of table as shown above is never refused, and gives one with the same levels, hierarchies, stops, and observations or entries. It gives the same answers as the first, misses included, and accepts and refuses the same calls.
 
 **Changes**
-- A hierarchy or a ladder holds what you declared and nothing more. It's refused exactly when it breaks a rule, and so is a path or an observation.
+- A hierarchy or a ladder holds what you declared and nothing more.
+- A path is refused exactly when its tier is unknown, it has the wrong number of names, or it would give a name a second parent. A hierarchy is refused exactly when it has no tiers, a repeated tier or such a path.
+- A ladder is refused exactly when it has no levels, two tiers have the same name, or a level has an unknown tier, keeps a part twice or has a negative limit.
+- An observation is refused exactly when its id is in use, its key has the wrong number of parts, or a level keeps a part whose name is unknown.
 - A hierarchy is open exactly when it's made with one tier and no paths, and `can_be_open` isn't false. Neither `add_path` nor `remove_name` ever opens or closes one, and both leave an open one as it was.
 - Each call that changes a table changes just the observations, entry, stop, path or name that it's given. `get`, `put`, `remove` and `lift_stop` return what was there.
-- A refused call leaves a table as it was.
+- A refused call leaves a table as it was. It doesn't undo the calls before it, so if you remove a town's observations to [move it](#taking-a-name-out), and a stop then blocks the move, you have to add them again.
 - No call that makes, changes, lists or searches a hierarchy, a ladder or a table panics, unless memory runs out. In particular, a removal always finds its observation in each total.
 
 src/laws.stet and src/rebuild.stet have the rules that span several calls, src/proofs/votes.stet begins with those on votes, and the rest of src/proofs/ has the lemmas.
 
 ### Where the proofs stop
-- The claims on `Entries` are proved for values of Int. That a stop or an entry is met, or is refused for a name that you didn't list, is proved for values of Text.
-- Those on `remove_where` are proved for a test that picks any set of observations. A test of yours can still panic by itself.
+- `Entries` takes values of any type, but each rule on it is proved for values of Int or of Text.
+- `remove_where` is proved whichever observations your function picks, but that function can still panic by itself.
 - Rebuilding is proved of src/rebuild.stet, which takes the same steps as the example above. Writing the data out and reading it back is up to you.
 - A `Total` that you build yourself is checked at run time. Building it panics if its count is under 1, or if that many Ints couldn't have its sum.
 
 ## What's only tested
-- Which `Problem` a refused call fails with, and the wording of messages.
+- Which `Problem` a refused call fails with, including which `Use` it gives, and the wording of messages.
 - That `mean` rounds half to even if you name no way.
 - That `float_mean` lies between the least value and the greatest.
 - That the examples on this page print what's shown (test/readme.sh).
