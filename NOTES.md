@@ -17,6 +17,7 @@ There are none.
 11. Both kinds of lookup of observations always end at the same level, with the same misses.
 12. Taking a name out never loses or changes an observation, an entry or a stop.
 13. If all of a key's names were known, and none of them was taken out, its answers are as before.
+14. A true claim in my own program is never blocked by a requirement inside the package that I have no way to meet.
 
 ## Other rules
 - Only the observations within a level's age limit count there, toward its value, its sources and its spread.

@@ -36,7 +36,10 @@ internal fn Poll.of(values_by_source: Map<Text, List<Int>>, newest: Moment) -> P
     values_by_source.get(vote.source) is some(values) and vote.is_middle_of(values)
   }
 
-  var votes = values_by_source.map((source, values) => Vote.of(source, values))
+  // With `map` in place of this loop, a caller's release would have to show that `Vote.of` suits
+  // any map at all, even one with an empty list.
+  var votes = List<Vote>()
+  for source, values in values_by_source { votes.push(Vote.of(source, values)) }
   votes.sort_by(vote => (vote.value, vote.source[..]))
 
   set_aside = votes.size / 4
