@@ -61,7 +61,8 @@ END
 # This makes every public call under a claim, so that its release has to meet each `proved require`
 # in the package. Add any new call to it.
 prints 'town town
-100 100 1.5' <<'END'
+100 100 1.5
+true true 100' <<'END'
 import local/widen { Answer, Entries, Entry, Hierarchy, Ladder, Level, Observation, Poll, Scope }
 import local/widen { Total, Totals }
 
@@ -173,6 +174,28 @@ fn poll_for(table: Totals, key: [Text], now: Moment) -> Answer<Poll> {
   table.lookup_by_vote(key, now)
 }
 
+fn has_enough(table: Totals, key: [Text], now: Moment) -> Bool {
+  claim if succeeds { result }
+
+  :found(found) = table.lookup(key, now).outcome else return true
+  found.value.count >= table.ladder.levels[found.level].min_sources
+}
+
+fn has_same_misses(table: Totals, key: [Text], now: Moment) -> Bool {
+  claim if succeeds { result }
+
+  table.lookup(key, now).misses == table.lookup_by_vote(key, now).misses
+}
+
+fn safe_median(table: Totals, key: [Text], now: Moment, bad: Set<Text>) -> Int? {
+  claim if succeeds and result is some(median) {
+    any each in table.observations.values() { not bad.has(each.source) and each.value >= median }
+  }
+
+  :found(found) = table.lookup_by_vote(key, now).outcome else return none
+  if 2 * bad.size < found.value.votes.size { found.value.median } else { none }
+}
+
 fn means(total: Total) -> (Int, F64) {
   claim never panics
 
@@ -195,5 +218,9 @@ fn main() {
       and entry_for(entries, ["York"], now).outcome is :found(entry) {
     Console.print("{means(total.value).0} {poll.value.median} {entry.value}")
   }
+
+  is_enough = has_enough(totals, ["York"], now)
+  is_alike = has_same_misses(totals, ["York"], now)
+  Console.print("{is_enough} {is_alike} {safe_median(totals, ["York"], now, Set()) else 0}")
 }
 END
