@@ -329,12 +329,16 @@ Taking a name out looks through the whole table, and took 25 to 50 ms with a mil
 - A refused call leaves a table as it was. It doesn't undo the calls before it, so if you remove a town's observations to [move it](#taking-a-name-out), and a stop then blocks the move, you have to add them again.
 - No call that makes, changes, lists or searches a hierarchy, a ladder or a table panics, unless memory runs out. In particular, a removal always finds its observation in each total.
 
-src/laws.stet and src/rebuild.stet have the rules that span several calls, src/proofs/votes.stet begins with those on votes, and the rest of src/proofs/ has the lemmas.
+src/laws.stet and src/rebuild.stet have the rules that span several calls, and src/proofs/ has the lemmas.
+
+Your own claims can rest on what's proved of each call, including the rules on a bad minority and on both kinds of lookup ending alike. test/callers.sh has examples.
 
 ### Where the proofs stop
 - `Entries` takes values of any type, but each rule on it is proved for values of Int or of Text.
 - `remove_where` is proved whichever observations your function picks, but that function can still panic by itself.
 - Rebuilding is proved of src/rebuild.stet, which takes the same steps as the example above. Writing the data out and reading it back is up to you.
+- The rules that compare the answers of two tables, such as those on removal and rebuilding, are proved here, but your own claims can't cite them.
+- `must not panic` doesn't go by a package's claims, so it rejects a lookup of observations. Write `claim never panics` on your function instead.
 - A `Total` that you build yourself is checked at run time. Building it panics if its count is under 1, or if that many Ints couldn't have its sum.
 
 ## What's only tested

@@ -2,7 +2,7 @@
 
 part proofs/names, proofs/totals, proofs/votes
 
-import ./answer { Answer }
+import ./answer { Answer, Found }
 import ./ladder { Ladder, Level, equal_ladders_agree }
 import ./poll { Poll, Vote }
 import ./problem { Problem }
@@ -228,6 +228,15 @@ pub fn Totals.lookup(self, key: [Text], now: Moment) -> Answer<Total> fails Prob
     every source: Text { @has_other_source(found.scope, source) }
   }
 
+  // Each of the sources that the level asks for has an observation in the total.
+  claim if succeeds and result.outcome is :found(found) {
+    found.value.count >= @ladder.levels[found.level].min_sources
+  } by {
+    if succeeds and result.outcome is :found(found) {
+      each_source_is_counted(self, @ladder.levels[found.level], found.scope, now, found.value)
+    }
+  }
+
   @ladder.check_key(key)
   answer = climb(@ladder, key, (level, scope) => @judge(level, scope, now))
   prove if answer.outcome is :found(found) and @ladder.levels[found.level].min_sources >= 2 {
@@ -257,6 +266,19 @@ pub fn Totals.lookup_by_vote(self, key: [Text], now: Moment) -> Answer<Poll> fai
   // A median never rests on too few votes, or on votes that are too far apart.
   claim if succeeds and result.outcome is :found(found) {
     suits(found.value, @ladder.levels[found.level])
+  }
+
+  // Both kinds of lookup end at the same level, with the same misses, and the same stop if any.
+  claim if succeeds and @lookup(key, now) returns plain { end_alike(plain, result) } by {
+    if succeeds and @lookup(key, now) returns plain { same_ending(self, key, now, plain, result) }
+  }
+
+  // If fewer than half of the sources at the answering level are bad, then whatever and however
+  // much they report, the median lies between two fresh values that the others reported there.
+  claim every bad: Set<Text> {
+    if succeeds and result.outcome is :found(found) { @outvotes(bad, found, now) }
+  } by {
+    if succeeds and result.outcome is :found(found) { a_poll_outvotes(self, bad, found, now) }
   }
 
   @ladder.check_key(key)

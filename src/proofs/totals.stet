@@ -259,3 +259,27 @@ proof fn one_source_is_not_two(
     }
   }
 }
+
+proof fn each_source_is_counted(
+  table: Totals,
+  level: Level,
+  scope: Scope,
+  now: Moment,
+  total: Total,
+) {
+  require table.bears_out(level, scope, now, :qualifies(total))
+  claim total.count >= level.min_sources
+
+  window = Window { now, max_age: level.max_age }
+  fresh = table.observations.values()
+    .filter(each => table.ladder.covers(scope, each.key) and window.has(each.at))
+  prove fresh.size == table.measure(scope, :count(window))
+  sources = table.sources_in(scope, window)
+  reporters = fresh.map(each => each.source)
+  prove every source in sources.keys() { reporters.has(source) } by {
+    prove table.measure(scope, :count_from(source, window)) > 0
+    prove any each in fresh { each.source == source }
+  }
+
+  pigeonhole(sources.keys(), source => source, reporters)
+}

@@ -14,58 +14,38 @@ pub proof fn votes_ignore_history(a: Totals, b: Totals, key: [Text], now: Moment
   }
 }
 
-// Both kinds of lookup end at the same level, with the same misses, and the same stop if any.
-pub proof fn both_lookups_end_alike(table: Totals, key: [Text], now: Moment) {
-  claim if table.lookup(key, now) returns first and table.lookup_by_vote(key, now) returns second {
-    end_alike(first, second)
-  }
-
-  if table.lookup(key, now) returns first and table.lookup_by_vote(key, now) returns second {
-    same_ending(table, key, now, first, second)
-  }
-}
-
-// If fewer than half of the sources at the answering level are bad, then whatever and however much
-// they report, the median lies between two fresh values that the others reported in that scope.
-pub proof fn a_bad_minority_is_outvoted(table: Totals, key: [Text], now: Moment, bad: Set<Text>) {
-  claim if table.lookup_by_vote(key, now) returns answer and answer.outcome is :found(found) {
-    table.outvotes(bad, found.value.median, found.scope, Window {
-      now,
-      max_age: table.ladder.levels[found.level].max_age,
-    })
-  }
-
-  if table.lookup_by_vote(key, now) returns answer and answer.outcome is :found(found) {
-    window = Window { now, max_age: table.ladder.levels[found.level].max_age }
-    a_poll_outvotes(table, found.scope, window, found.value, bad)
-  }
-}
-
 // Whether a median is within what the other sources reported, unless half or more are bad.
-spec fn Totals.outvotes(self, bad: Set<Text>, median: Int, scope: Scope, window: Window) -> Bool {
-  if 2 * bad.size >= @sources_in(scope, window).size() { return true }
+spec fn Totals.outvotes(self, bad: Set<Text>, found: Found<Poll>, now: Moment) -> Bool {
+  poll = found.value
+  if 2 * bad.size >= poll.votes.size { return true }
 
+  level = @ladder.levels.get(found.level) else return false
+  window = Window { now, max_age: level.max_age }
   others = @observations.values().filter(
-    each => @ladder.covers(scope, each.key) and window.has(each.at) and not bad.has(each.source)
+    each => @ladder.covers(found.scope, each.key)
+      and window.has(each.at)
+      and not bad.has(each.source)
   )
 
-  others.any(each => each.value <= median) and others.any(each => each.value >= median)
+  others.any(each => each.value <= poll.median) and others.any(each => each.value >= poll.median)
 }
 
-proof fn a_poll_outvotes(table: Totals, scope: Scope, window: Window, poll: Poll, bad: Set<Text>) {
-  require table.is_poll(poll, scope, window)
-  claim table.outvotes(bad, poll.median, scope, window)
+proof fn a_poll_outvotes(table: Totals, bad: Set<Text>, found: Found<Poll>, now: Moment) {
+  spec poll = found.value
+  spec window = Window { now, max_age: table.ladder.levels[found.level].max_age }
 
-  sources = table.sources_in(scope, window)
-  pigeonhole(sources.keys(), source => source, poll.votes.map(vote => vote.source))
-  if 2 * bad.size < sources.size() {
+  require found.level < table.ladder.levels.size, table.is_poll(poll, found.scope, window)
+
+  claim table.outvotes(bad, found, now)
+
+  if 2 * bad.size < poll.votes.size {
     // At least half of the votes are at most the median, and at least half are at least it.
     middle = (poll.votes.size - 1) / 2
     lower = a_good_vote(poll.votes[..middle + 1], bad)
     upper = a_good_vote(poll.votes[middle..], bad)
     prove lower.value <= poll.median <= upper.value
-    a_vote_was_reported(table, scope, window, lower)
-    a_vote_was_reported(table, scope, window, upper)
+    a_vote_was_reported(table, found.scope, window, lower)
+    a_vote_was_reported(table, found.scope, window, upper)
   }
 }
 
