@@ -17,6 +17,7 @@ pub type Problem =
   | unreachable(Scope)
   | repeated_id(Text)
   | name_in_use(Label, Use)
+  | already_stopped(Scope, note: Text)  // This is the note of the stop that stands there.
 
 // What keeps a name from being taken out. If several of these apply, the first is given.
 pub type Use = name_beneath | stop | entry | observation
@@ -43,6 +44,7 @@ Problem is Shown {
       :name_in_use(label, :stop) => "{label} is still named by a stop"
       :name_in_use(label, :entry) => "{label} is still named by an entry"
       :name_in_use(label, :observation) => "{label} is still in an observation's key"
+      :already_stopped(scope, note) => "{scope} is already stopped for \"{note}\""
     }
   }
 }

@@ -19,4 +19,5 @@ test message {
   :name_in_use(york(), :stop)             => "town York is still named by a stop"
   :name_in_use(york(), :entry)            => "town York is still named by an entry"
   :name_in_use(york(), :observation)      => "town York is still in an observation's key"
+  :already_stopped(Scope([("town", "York")]), "recall") => `town York is already stopped for "recall"`
 }
