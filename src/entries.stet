@@ -20,6 +20,7 @@ pub type Entries<V: Owned + Copy> {
   claim every pub method {
     if fails { identical(self, old self) }
   }
+  claim every pub method except [lift_stop] { @ladder.has_stops_of(old @ladder) }
 
 pub fn Entries.new(take ladder: Ladder) -> Entries<V> {
   claim never panics

@@ -38,6 +38,7 @@ pub type Ladder {
   claim @kept.size == @levels.size
     and every at, level in @levels { are_positions_of(@hierarchies, @kept[at], level.keeps) }
   claim every scope, _ in @stops { @can_hold(scope) }
+  claim every pub method except [lift_stop] { @has_stops_of(old self) }
 
 // A key at one level. It has no scope there if the level keeps a part whose name is unknown.
 internal type Widened = scope(Scope) | unknown(Label)
@@ -358,6 +359,11 @@ internal spec fn Ladder.is_without(self, before: Ladder, label: Label) -> Bool {
         identical(@hierarchies[part], was)
       }
     }
+}
+
+// Whether every stop of an earlier ladder still stands, with its note.
+internal spec fn Ladder.has_stops_of(self, before: Ladder) -> Bool {
+  every scope, note in before.stops { @stops.get(scope) == note }
 }
 
 // Whether this is an earlier ladder with a scope's stop set or lifted, and no other change.

@@ -83,7 +83,7 @@ pub fn other_keys_keep_their_entries(
   has_same_entry
 }
 
-// A stop that was accepted is met by every key beneath it, until it's replaced or lifted.
+// A stop that was accepted is met by every key beneath it, until it's lifted.
 pub fn stop_totals(
   edit table: Totals,
   scope: Scope,
@@ -100,7 +100,7 @@ pub fn stop_totals(
   for change in later {
     invariant table.ladder.holds_at(table.ladder.stops, scope, some(note))
 
-    if change is :stop(other, _) | :lift_stop(other) and has_same_labels(other, scope) { continue }
+    if change is :lift_stop(other) and has_same_labels(other, scope) { continue }
     apply(edit table, change)
   }
 

@@ -37,6 +37,7 @@ pub type Totals {
   claim every pub method {
     if fails { identical(self, old self) }
   }
+  claim every pub method except [lift_stop] { @ladder.has_stops_of(old @ladder) }
 
 pub fn Totals.new(take ladder: Ladder) -> Totals {
   claim never panics

@@ -364,7 +364,11 @@ fn World.change(edit self, target: Target, change: Edit) {
     }
     :remove =>
       expect @entries.remove(target.given)?.value == @facts.swap_remove(target.scope)?.value
-    :stop(note) => {
+    :stop(note) => if @model.stops.get(target.scope) is some(standing) and standing != note.name {
+      problem = Problem.already_stopped(target.scope, standing)
+      expect @totals.stop(target.given, note.name) fails given and given == problem
+      expect @entries.stop(target.given, note.name) fails given and given == problem
+    } else {
       @totals.stop(target.given, note.name)
       @entries.stop(target.given, note.name)
       @model.stops[target.scope] = note.name
