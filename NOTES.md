@@ -18,6 +18,7 @@ There are none.
 12. Taking a name out never loses or changes an observation, an entry or a stop.
 13. If all of a key's names were known, and none of them was taken out, its answers are as before.
 14. A true claim in my own program is never blocked by a requirement inside the package that I have no way to meet.
+15. A stop that was accepted stays, with its note, until I lift it.
 
 ## Other rules
 - Only the observations within a level's age limit count there, toward its value, its sources and its spread.
@@ -39,7 +40,7 @@ There are none.
 - A one-tier hierarchy that loses its last name doesn't become open. It knows no names until one is added, and so does one that's rebuilt from it.
 - Removing an observation doesn't carry out a call that was refused because of it, such as taking its town out.
 - No two tiers can have the same name, even in different hierarchies. A name can be used in several tiers.
-- Names, sources and ids are compared exactly, so "Ann" and "ann" are two sources.
+- Names, sources, ids and notes are compared exactly, so "Ann" and "ann" are two sources.
 - A mean is over observations, so a source that reports more has more weight. It rounds half to even unless it's told otherwise.
 - In a lookup by vote, each source has one vote at a level, which is the middle of its fresh values in that scope. The median is the middle of the votes. The middle of an even number is the lower of the two, and equal values each count.
 - The low and the high are the least and the greatest vote once a quarter, rounded down, is set aside at each end.

@@ -47,7 +47,7 @@ demo/main.stet goes on to stops and removal.
 | | `lookup_by_vote(key, now)` | Ends where `lookup` does, but [gives each source one vote](#votes-and-a-limit-on-spread). |
 | `Entries<V>` | `put(scope, entry)`, `get(scope)`, `remove(scope)` | Keeps one fixed entry for a scope, with a value of any type. |
 | Both | `lookup(key, now)` | Returns an outcome, and a miss for each level before it. |
-| | `stop(scope, note)`, `lift_stop(scope)` | Ends any search that reaches the scope, with no value and no fallback. A misspelled key [can pass one](#stops-and-unknown-names). |
+| | `stop(scope, note)`, `lift_stop(scope)` | Ends any search that reaches the scope, with no value and no fallback. A scope has just one stop, and a misspelled key [can pass it](#stops-and-unknown-names). |
 | | `add_path(tier, path)` | Adds a name, as in `add_path("product", ["kefir", "dairy"])`. |
 | | `remove_name(tier, name)` | [Takes a name out](#taking-a-name-out), unless it's in use. |
 | | `ladder.hierarchies[part].paths()` | Lists the paths for one part of the key, as they stand now. |
@@ -147,6 +147,8 @@ the mean at level 1: 1843p
 
 ## Stops and unknown names
 A stop only ends a search that reaches it, so it doesn't cancel an answer from an earlier level.
+
+**A scope has one stop.** While it stands, a stop there with another note is refused with `:already_stopped(scope, note)`, which gives the scope, in the order of the key's parts, and the standing note. A stop with exactly the same note is accepted and changes nothing, so one `lift_stop` still ends it. To change a note, lift the stop first. This holds for a ladder and for both kinds of table, in whatever order you give the scope's parts. Stops on different scopes don't clash, even if one is beneath the other.
 
 **A key with an unknown name can pass a stop that was meant for it.** The package can't tell a misspelled name from a new one, so the key misses the levels that keep that part, along with their stops, and tries the rest. Such an answer always has an `:unknown_name` miss. If you can't risk it, look for one before you use the value:
 
@@ -305,7 +307,8 @@ Taking a name out looks through the whole table, and took 25 to 50 ms with a mil
 - A level misses for its spread exactly when it has no stop, no other reason applies, and its votes are over its limit. The comparison is exact and never overflows, and the miss has the true low, median, high and limit. A fixed entry never misses for its spread.
 
 **Stops and entries**
-- A stop or an entry is accepted exactly when some level keeps just its tiers and its names are known. That includes every scope that a lookup can reach.
+- An entry is accepted exactly when some level keeps just its tiers and its names are known. That includes every scope that a lookup can reach. So is a stop, unless one with another note stands at that scope.
+- A stop that was accepted stays, with its note, until you lift that scope's stop. No other call of a ladder or a table removes or changes it.
 - Unless a hierarchy is open, no stop or entry is accepted with a name that it doesn't list now, even if it lists none.
 - A key meets a stop or an entry exactly when the key is beneath it and the search gets to a level that keeps just its tiers. The order of its labels doesn't matter. A misspelled name, or one that was taken out, is beneath no group, so it [can pass a stop](#stops-and-unknown-names).
 

@@ -95,9 +95,10 @@ pub fn Entries.remove_name(edit self, tier: Str, name: Str) fails Problem {
 }
 
 // Ends every search that reaches this scope. An entry that's there is kept, but isn't used.
+// It's refused while a stop with another note stands there.
 pub fn Entries.stop(edit self, scope: Scope, take note: Text) fails Problem {
   claim never panics
-  claim succeeds == (old @ladder).accepts_scope(scope)
+  claim succeeds == (old @ladder).accepts_stop(scope, old note)
   claim if succeeds { @ladder.is_with_stop(old @ladder, scope, old note) }
   claim identical(@entries, old @entries)
 

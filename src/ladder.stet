@@ -120,13 +120,19 @@ internal fn Ladder.remove_name(edit self, position: Position, label: Label) {
 }
 
 // Ends every search that reaches this scope, whatever evidence is there. A stop never expires.
+// A scope has one stop, so another note is refused while it stands, and the same changes nothing.
 pub fn Ladder.stop(edit self, scope: Scope, take note: Text) fails Problem {
   claim never panics
   claim if fails { identical(self, old self) }
-  claim succeeds == (old self).accepts_scope(scope)
+  claim succeeds == (old self).accepts_stop(scope, old note)
   claim if succeeds { @is_with_stop(old self, scope, old note) }
 
-  @stops.put(@resolve(scope), note)
+  resolved = @resolve(scope)
+  if @stops.get(resolved) is some(standing) and standing != note {
+    fail :already_stopped(resolved, standing)
+  }
+
+  @stops.put(resolved, note)
 }
 
 // Returns the stop's note, or none if there was no stop.
@@ -425,6 +431,13 @@ internal spec fn Ladder.accepts_scope(self, scope: Scope) -> Bool {
       is_at(@hierarchies, position, label.tier)
         and @hierarchies[position.part].has_name(position.depth, label.name)
     }
+  }
+}
+
+// Whether a scope is accepted, and no stop with another note stands there.
+internal spec fn Ladder.accepts_stop(self, given: Scope, note: Str) -> Bool {
+  @accepts_scope(given) and every scope, standing in @stops {
+    if @is_form_of(scope, given) { standing == note }
   }
 }
 

@@ -5,7 +5,8 @@ import ./answer { Answer }
 import ./entries { Entries, Entry, same_entry_found }
 import ./hierarchy { Hierarchy }
 import ./ladder { Ladder, equal_ladders_accept, met_in_any_form, refuses_an_unknown_name }
-import ./ladder { equal_ladders_lose, same_name_removed, same_path_added, same_stop_set }
+import ./ladder { equal_ladders_lose, equal_ladders_stop, same_name_removed, same_path_added }
+import ./ladder { same_stop_set }
 import ./scope { Label, Scope }
 import ./total { Total }
 import ./totals { Observation, Totals, history_is_ignored, votes_ignore_history }
@@ -93,7 +94,8 @@ pub fn stop_totals(
   now: Moment,
 ) -> Answer<Total> {
   claim succeeds
-    == ((old table).ladder.accepts_scope(scope) and key.size == old table.ladder.hierarchies.size)
+    == ((old table).ladder.accepts_stop(scope, note)
+      and key.size == old table.ladder.hierarchies.size)
   claim if succeeds { is_stopped_by(result, table.ladder, key, scope, note) }
 
   table.stop(scope, note)
@@ -117,7 +119,8 @@ pub fn stop_entries(
   now: Moment,
 ) -> Answer<Text> {
   claim succeeds
-    == ((old table).ladder.accepts_scope(scope) and key.size == old table.ladder.hierarchies.size)
+    == ((old table).ladder.accepts_stop(scope, note)
+      and key.size == old table.ladder.hierarchies.size)
   claim if succeeds { is_stopped_by(result, table.ladder, key, scope, note) }
 
   table.stop(scope, note)
@@ -245,7 +248,10 @@ fn apply_to_both(edit a: Totals, edit b: Totals, id: Str, change: Change) {
         equal_ladders_lose(a_before, b_before, label)
         same_name_removed(a_before, b_before, a.ladder, b.ladder, label)
       }
-      :stop(scope, note) => same_stop_set(a_before, b_before, a.ladder, b.ladder, scope, note)
+      :stop(scope, note) => {
+        equal_ladders_stop(a_before, b_before, scope, note)
+        same_stop_set(a_before, b_before, a.ladder, b.ladder, scope, note)
+      }
       :lift_stop(scope) => same_stop_set(a_before, b_before, a.ladder, b.ladder, scope, none)
     }
   }

@@ -179,9 +179,10 @@ pub fn Totals.remove_name(edit self, tier: Str, name: Str) fails Problem {
 }
 
 // Ends every search that reaches this scope. Its observations still count in other scopes.
+// It's refused while a stop with another note stands there.
 pub fn Totals.stop(edit self, scope: Scope, take note: Text) fails Problem {
   claim never panics
-  claim succeeds == (old @ladder).accepts_scope(scope)
+  claim succeeds == (old @ladder).accepts_stop(scope, old note)
   claim if succeeds { @ladder.is_with_stop(old @ladder, scope, old note) }
   claim identical(@observations, old @observations)
 

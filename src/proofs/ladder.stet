@@ -86,6 +86,14 @@ internal proof fn equal_ladders_accept(a: Ladder, b: Ladder) {
   equal_ladders_agree(a, b)
 }
 
+internal proof fn equal_ladders_stop(a: Ladder, b: Ladder, scope: Scope, note: Str) {
+  require a == b
+  claim a.accepts_stop(scope, note) == b.accepts_stop(scope, note)
+
+  equal_ladders_accept(a, b)
+  prove every other: Scope { a.is_form_of(other, scope) == b.is_form_of(other, scope) }
+}
+
 internal proof fn equal_ladders_lose(a: Ladder, b: Ladder, label: Label) {
   require a == b
   claim a.can_lose(label) == b.can_lose(label)
