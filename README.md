@@ -196,30 +196,54 @@ It's refused with `:unknown_tier` if there's no such tier, and with `:unknown_na
 This moves a town that was put in the wrong region:
 
 ```stet
-import local/widen { Hierarchy, Ladder, Level, Observation, Totals }
+import local/widen { Hierarchy, Ladder, Level, Observation, Scope, Totals }
+
+// The groups are the names that will be above the town, narrowest first.
+fn move_town(edit table: Totals, town: Text, groups: [Text]) {
+  observations = table.observations.filter((_, each) => each.key[0] == town)
+  for id, _ in observations { table.remove(id) }
+  table.remove_name("town", town)
+  table.add_path("town", [town] + groups)
+  for id, observation in observations { table.add(id, observation) }
+}
+
+fn show(prices: Totals, now: Moment) {
+  for town in ["Hull", "Leeds"] {
+    match prices.lookup([town], now).outcome {
+      :found(found) => Console.print("  {town}: {found.value.mean()}p at level {found.level}")
+      :stopped(stop) => Console.print("  {town}: {stop.note} at level {stop.level}")
+      :exhausted => Console.print("  {town}: not enough evidence")
+    }
+  }
+
+  paths = prices.ladder.hierarchies[0].paths().map(path => "{path.tier} {path.names.join(", ")}")
+  Console.print("  {paths.join("; ")}")
+}
 
 fn main() {
-  places = Hierarchy(["town", "region"], [["Leeds", "North"], ["Hull", "East"]])
-  var prices = Totals(Ladder([places], [Level { keeps: ["region"] }]))
-  prices.add("receipt 1", Observation { key: ["Hull"], value: 100, source: "ann", at: Clock.now() })
-  prices.remove_name("town", "Hull") catch problem { Console.print("{problem}") }
+  now = Clock.now()
+  places = Hierarchy(["town", "region"], [["Leeds", "North"], ["York", "North"], ["Hull", "East"]])
+  var prices = Totals(Ladder([places], [Level { keeps: ["town"] }, Level { keeps: ["region"] }]))
+  prices.add("receipt 1", Observation { key: ["Hull"], value: 100, source: "ann", at: now })
+  prices.stop(Scope([("town", "Hull")]), "flooded")
 
-  in_hull = prices.observations.filter((_, observation) => observation.key[0] == "Hull")
-  for id, _ in in_hull { prices.remove(id) }
-  prices.remove_name("town", "Hull")
-  prices.add_path("town", ["Hull", "North"])
-  for id, observation in in_hull { prices.add(id, observation) }
+  move_town(edit prices, "Hull", []) catch problem { Console.print("refused: {problem}") }
+  show(prices, now)
 
-  for path in prices.ladder.hierarchies[0].paths() {
-    Console.print("{path.tier}: {path.names.join(", ")}")
-  }
+  move_town(edit prices, "Hull", ["North"])
+  Console.print("moved")
+  show(prices, now)
 }
 ```
 ```
-town Hull is still in an observation's key
-town: Hull, North
-town: Leeds, North
-region: East
+refused: the path needs 2 names, and has 1
+  Hull: flooded at level 0
+  Leeds: not enough evidence
+  town Hull, East; town Leeds, North; town York, North
+moved
+  Hull: flooded at level 0
+  Leeds: 100p at level 1
+  town Hull, North; town Leeds, North; town York, North; region East
 ```
 **A key with a name that was taken out no longer meets a stop on its old group,** just as [any unknown name](#stops-and-unknown-names) doesn't. A one-tier hierarchy that loses its last name doesn't become open, so [save its `is_open`](#saving-and-rebuilding).
 
