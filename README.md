@@ -200,6 +200,8 @@ import local/widen { Hierarchy, Ladder, Level, Observation, Scope, Totals }
 
 // The groups are the names that will be above the town, narrowest first.
 fn move_town(edit table: Totals, town: Text, groups: [Text]) {
+  claim if fails { identical(table, old table) }
+
   observations = table.observations.filter((_, each) => each.key[0] == town)
   for id, _ in observations { table.remove(id) }
   table.remove_name("town", town)
