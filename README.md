@@ -193,20 +193,30 @@ It's refused with `:unknown_tier` if there's no such tier, and with `:unknown_na
 | `:entry` | Each entry that names it. One on a group above it doesn't count. |
 | `:observation` | Each observation that has it in its key, whatever the date. |
 
-This moves a town that was put in the wrong region:
+This moves a town that was put in the wrong region, along with its observations and the stops that name it. The steps work on a copy, which only replaces your table once they've all succeeded, so if any is refused, your table is as it was. The copy takes as much memory as the table while it lasts.
 
 ```stet
-import local/widen { Hierarchy, Ladder, Level, Observation, Scope, Totals }
+import local/widen { Hierarchy, Label, Ladder, Level, Observation, Problem, Scope, Totals }
 
 // The groups are the names that will be above the town, narrowest first.
 fn move_town(edit table: Totals, town: Text, groups: [Text]) {
   claim if fails { identical(table, old table) }
 
-  observations = table.observations.filter((_, each) => each.key[0] == town)
-  for id, _ in observations { table.remove(id) }
-  table.remove_name("town", town)
-  table.add_path("town", [town] + groups)
-  for id, observation in observations { table.add(id, observation) }
+  part = table.ladder.hierarchies.find_where(each => each.tiers[0] == "town")
+    else fail Problem.unknown_tier("town")
+
+  label = Label { tier: "town", name: town }
+  observations = table.observations.filter((_, each) => each.key[part] == town)
+  stops = table.ladder.stops.filter((scope, _) => scope.labels.has(label))
+
+  var moved = copy table
+  for id, _ in observations { moved.remove(id) }
+  for scope, _ in stops { moved.lift_stop(scope) }
+  moved.remove_name("town", town)
+  moved.add_path("town", [town] + groups)
+  for scope, note in stops { moved.stop(scope, note) }
+  for id, observation in observations { moved.add(id, observation) }
+  table = moved
 }
 
 fn show(prices: Totals, now: Moment) {
@@ -247,6 +257,8 @@ moved
   Leeds: 100p at level 1
   town Hull, North; town Leeds, North; town York, North; region East
 ```
+A stop on a region stays with that region, so the town leaves its old region's stop and comes under its new one's. For fixed entries, take out and put back the entries that name the town, in place of the observations.
+
 **A key with a name that was taken out no longer meets a stop on its old group,** just as [any unknown name](#stops-and-unknown-names) doesn't. A one-tier hierarchy that loses its last name doesn't become open, so [save its `is_open`](#saving-and-rebuilding).
 
 ## Saving and rebuilding
@@ -355,7 +367,7 @@ Taking a name out looks through the whole table, and took 25 to 50 ms with a mil
 - An observation is refused exactly when its id is in use, its key has the wrong number of parts, or a level keeps a part whose name is unknown.
 - A hierarchy is open exactly when it's made with one tier and no paths, and `can_be_open` isn't false. Neither `add_path` nor `remove_name` ever opens or closes one, and both leave an open one as it was.
 - Each call that changes a table changes just the observations, entry, stop, path or name that it's given. `get`, `put`, `remove` and `lift_stop` return what was there.
-- A refused call leaves a table as it was. It doesn't undo the calls before it, so if you remove a town's observations to [move it](#taking-a-name-out), and a stop then blocks the move, you have to add them again.
+- A refused call leaves a table as it was. It doesn't undo the calls before it, which is why the steps that [move a town](#taking-a-name-out) work on a copy. If those are refused, they leave your table as it was too.
 - No call that makes, changes, lists or searches a hierarchy, a ladder or a table panics, unless memory runs out. In particular, a removal always finds its observation in each total.
 
 src/laws.stet and src/rebuild.stet have the rules that span several calls, and src/proofs/ has the lemmas.
@@ -375,6 +387,7 @@ Your own claims can rest on what's proved of each call, including the rules on a
 - That `mean` rounds half to even if you name no way.
 - That `float_mean` lies between the least value and the greatest.
 - That the examples on this page print what's shown (test/readme.sh).
+- That the steps for moving a town take its observations and its stops along, and change nothing else (test/move.sh).
 - That a program with claims of its own about each of the package's calls can be released (test/callers.sh).
 - That a scope of 300,000 observations works (test/large.stet), and so do a lookup by vote of a million (test/many_votes.stet) and rebuilding a table with 200,000 names and taking some out (test/many_names.stet). Speed and memory are only measured, by hand.
 
