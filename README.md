@@ -324,6 +324,8 @@ With a million observations and four levels, bench/main.stet took about 10 µs f
 
 Working out votes visits every fresh observation in the scope. With a million fresh observations in one scope, a lookup by vote took about 50 ms for up to 50 sources, 130 ms for 50,000, and 0.6 s where each had a source of its own. **A plain `lookup` takes as long at a level that has a `max_spread`,** once that level has enough sources. A level with no limit costs it nothing extra.
 
+Memory follows the most that a table has held at once, and not all that has passed through it. Adding one observation a second for 60 days, and removing all but one in 300 each day, took 45 MB.
+
 Taking a name out looks through the whole table, and took 25 to 50 ms with a million observations.
 
 ## What's proved
@@ -389,6 +391,7 @@ Your own claims can rest on what's proved of each call, including the rules on a
 - That the examples on this page print what's shown (test/readme.sh).
 - That the steps for moving a town take its observations and its stops along, and change nothing else (test/move.sh).
 - That a program with claims of its own about each of the package's calls can be released (test/callers.sh).
-- That a scope of 300,000 observations works (test/large.stet), and so do a lookup by vote of a million (test/many_votes.stet) and rebuilding a table with 200,000 names and taking some out (test/many_names.stet). Speed and memory are only measured, by hand.
+- That a scope of 300,000 observations works (test/large.stet), and so do a lookup by vote of a million (test/many_votes.stet) and rebuilding a table with 200,000 names and taking some out (test/many_names.stet). Speed is only measured, by hand.
+- That memory follows the most that a table has held, however it's thinned out (test/thinning.stet).
 
 Both tables, and both kinds of lookup, are compared with a slow model (tests/model.tests), on generated ladders of up to three hierarchies with up to four tiers each, open ones and limits on spread included, as observations, entries, stops and names change, and as the tables are rebuilt.

@@ -2,7 +2,8 @@
 //
 // They're in order of time, then source and then value, in blocks that each keep their own totals.
 // A total only opens the two blocks at the ends of its window, and an edit only moves the readings
-// of one block.
+// of one block. A list keeps its room when items are removed, so a block or a timeline that has
+// shrunk gives that back. Otherwise a few readings would keep the memory of all their neighbors.
 
 import ./total { Total }
 import ./window { Window }
@@ -15,7 +16,7 @@ internal data Reading { at: Moment, source: Text, value: Int }
 
 Reading is Ordered
 
-internal type Timeline { blocks: List<Block> }
+internal type Timeline { blocks: List<Block>, high_water: HighWater = HighWater {} }
   claim every block in @blocks { block.readings.size > 0 }
   claim every j in 0..@blocks.size {
     every i in 0..j { @blocks[i].is_before(@blocks[j]) }
@@ -25,6 +26,7 @@ type Block {
   readings: List<Reading>,
   sum: i128,
   counts: Map<Text, Int>,  // How many of the readings each source has, if it has any.
+  high_water: HighWater = HighWater {},
 }
   claim in_order(@readings)
   claim @sum == @readings.sum(reading => reading.value)
@@ -32,6 +34,9 @@ type Block {
     (@counts.get(source) else 0) == @readings.count(reading => reading.source == source)
   }
   claim every _, count in @counts { count > 0 }
+
+// The most items that a removal has left in a list, since it last gave back its spare room.
+type HighWater { most: Size = 0 }
 
 internal fn Timeline.new() -> Timeline {
   claim every measure: Measure { result.tally(measure) == 0 }
@@ -82,7 +87,10 @@ internal fn Timeline.remove(edit self, reading: Reading) {
 
   at = @first_block_reaching(reading)
   @blocks[at].remove(reading)
-  if @blocks[at].readings.is_empty() { _ = @blocks.remove(at) }
+  if @blocks[at].readings.is_empty() {
+    _ = @blocks.remove(at)
+    if @high_water.has_fallen_to(@blocks.size) { @blocks.shrink_to_fit() }
+  }
 }
 
 // Returns none if the window has no readings.
@@ -261,6 +269,10 @@ fn Block.remove(edit self, reading: Reading) {
   @sum -= reading.value
   @counts[reading.source] -= 1
   if @counts[reading.source] == 0 { @counts.swap_remove(reading.source) }
+  if @high_water.has_fallen_to(@readings.size) {
+    @readings.shrink_to_fit()
+    @counts.shrink_to_fit()
+  }
 }
 
 fn Block.split_off_upper_half(edit self) -> Block {
@@ -335,6 +347,14 @@ fn Block.is_inside(self, window: Window) -> Bool {
 
 fn Block.overlaps(self, window: Window) -> Bool {
   window.starts_by(@last().at) and @first().at <= window.now
+}
+
+// Takes a list's size after each removal, and says when to shrink it. Waiting until it's down to a
+// quarter spreads that cost over many removals, even if they alternate with additions.
+fn HighWater.has_fallen_to(edit self, size: Size) -> Bool {
+  has_fallen = size < @most / 4
+  @most = if has_fallen { size } else { max(@most, size) }
+  has_fallen
 }
 
 // The claims are written in terms of these definitions, which are never compiled.
