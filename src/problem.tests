@@ -21,3 +21,9 @@ test message {
   :name_in_use(york(), :observation)      => "town York is still in an observation's key"
   :already_stopped(Scope([("town", "York")]), "recall") => `town York is already stopped for "recall"`
 }
+
+test "a size that's needed has a plural noun unless it's 1" (expected: Size, given: Size) {
+  size = WrongSize { expected: each(1, expected), given }
+  expect message(:wrong_path_size(size)).contains(" names,") == (size.expected != 1)
+  expect message(:wrong_key_size(size)).contains(" parts,") == (size.expected != 1)
+}
