@@ -19,11 +19,13 @@ There are none.
 13. If all of a key's names were known, and none of them was taken out, its answers are as before.
 14. A true claim in my own program is never blocked by a requirement inside the package that I have no way to meet.
 15. A stop that was accepted stays, with its note, until I lift it.
+16. A miss never shows an age as exact when it's been rounded.
 
 ## Other rules
 - Only the observations within a level's age limit count there, toward its value, its sources and its spread.
 - Data that's dated after the lookup doesn't count until its time comes.
 - Something that's exactly `max_age` old is still fresh.
+- A miss shows an age in days from 48 hours, in hours from 2 hours, and exactly below that. Days and hours are rounded down, and say "over" if that loses anything.
 - A level with no `min_sources` still needs a fixed entry or one fresh observation.
 - A key with an unknown name misses the levels that keep that part, and tries the rest, so it can pass a stop that was meant for it.
 - If a level needs several names that are unknown, its miss gives the first in the key.

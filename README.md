@@ -385,7 +385,7 @@ Your own claims can rest on what's proved of each call, including the rules on a
 - A `Total` that you build yourself is checked at run time. Building it panics if its count is under 1, or if that many Ints couldn't have its sum.
 
 ## What's only tested
-- Which `Problem` a refused call fails with, including which `Use` it gives, and the wording of messages.
+- Which `Problem` a refused call fails with, including which `Use` it gives, and the wording of messages, such as that an age that's rounded says "over".
 - That `mean` rounds half to even if you name no way.
 - That `float_mean` lies between the least value and the greatest.
 - That the examples on this page print what's shown (test/readme.sh).

@@ -53,7 +53,11 @@ Miss is Shown {
 
 // A Duration prints in seconds, which is hard to read for the ages that data reaches.
 fn age_text(age: Duration) -> Text {
-  if age >= 48h { return "{age / 24h} days" }
-  if age >= 2h { return "{age / 1h} hours" }
+  if age >= 48h { return "{rounded_down(age, 24h)} days" }
+  if age >= 2h { return "{rounded_down(age, 1h)} hours" }
   "{age}"
+}
+
+fn rounded_down(age: Duration, unit: Duration) -> Text {
+  if age % unit == 0s { "{age / unit}" } else { "over {age / unit}" }
 }

@@ -30,13 +30,13 @@ Problem is Shown {
       :no_tiers => "a hierarchy needs at least one tier"
       :repeated_tier(tier) => "the tier {tier} is named twice"
       :unknown_tier(tier) => "there's no tier called {tier}"
-      :wrong_path_size(size) => "the path needs {size.expected} names, and has {size.given}"
+      :wrong_path_size(size) => "the path {size.describe("name", "names")}"
       :other_parent(name) => "{name} already belongs to another group"
       :no_levels => "a ladder needs at least one level"
       :part_kept_twice(tier) => "{tier} is kept along with another tier of the same part"
       :negative_max_age => "a level's max_age can't be negative"
       :negative_max_spread => "a level's max_spread can't be negative"
-      :wrong_key_size(size) => "the key needs {size.expected} parts, and has {size.given}"
+      :wrong_key_size(size) => "the key {size.describe("part", "parts")}"
       :unknown_name(label) => "{label} isn't in its hierarchy"
       :unreachable(scope) => "no level would look for {scope}"
       :repeated_id(id) => "there's already an observation with the id {id}"
@@ -47,4 +47,9 @@ Problem is Shown {
       :already_stopped(scope, note) => "{scope} is already stopped for \"{note}\""
     }
   }
+}
+
+// `with_noun` would put commas in one of the two numbers.
+fn WrongSize.describe(self, singular: Str, plural: Str) -> Text {
+  "needs {@expected} {if @expected == 1 { singular } else { plural }}, and has {@given}"
 }
