@@ -102,12 +102,16 @@ internal fn Timeline.total(self, window: Window) -> Total? {
 
   var count = 0, sum: i128 = 0
   for at, block in @blocks {
-    // The count and the sum are those of the blocks so far.
+    // The count is that of the blocks so far.
     invariant count == @blocks[..at].sum(each => each.tally(:count(window)))
+
+    // So is the sum.
     invariant sum == @blocks[..at].sum(each => each.tally(:sum(window)))
 
-    // Neither can overflow, and together they make a valid Total.
+    // The count can't overflow.
     invariant 0 <= count <= @blocks[..at].sum(each => each.tally(:all))
+
+    // Nor can the sum, and together they make a valid Total.
     invariant -(1 << 63) * count <= sum <= ((1 << 63) - 1) * count
 
     prove count + block.readings.size <= @tally(:all)

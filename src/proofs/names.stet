@@ -111,9 +111,5 @@ proof fn observed_alike(observations: Map<Text, Observation>, a: Ladder, b: Ladd
     every measure: Measure {
       observed(observations, a, scope, measure) == observed(observations, b, scope, measure)
     }
-  } by {
-    prove every each in observations.values() {
-      a.covers(scope, each.key) == b.covers(scope, each.key)
-    }
   }
 }

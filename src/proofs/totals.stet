@@ -121,9 +121,11 @@ proof fn same_poll(a: Totals, b: Totals, scope: Scope, window: Window, x: Poll, 
   claim x == y
 
   same_measures(a, b, scope)
+
+  // The second has all of the first's votes.
   has_the_same_votes(a, scope, window, x, y)
 
-  // Each has all of the other's votes, and both are in order.
+  // The first has all of the second's, and both are in order.
   has_the_same_votes(a, scope, window, y, x)
   same_members_sorted(x.votes, y.votes, (first, second) => first.is_before(second))
   prove a.measure(scope, :count(Window { ..window, max_age: window.now - x.newest })) > 0
@@ -192,7 +194,6 @@ proof fn lists_each_source(
         .first_where(each => table.ladder.covers(scope, each.key) and window.has(each.at))
       is some(fresh) {
     prove table.measure(scope, :count_from(fresh.source, window)) > 0
-    prove values.has(fresh.source)
   }
 }
 
