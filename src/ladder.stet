@@ -2,7 +2,9 @@
 
 part proofs/ladder
 
-import ./hierarchy { Hierarchy, first_repeat, has_one_result, has_the_same_leaves, leaves_one_rest }
+import ./hierarchy {
+  Hierarchy, first_repeat, has_the_same_leaves, stay_equal_with_a_path, stay_equal_without_a_name,
+}
 import ./problem { Problem, WrongSize }
 import ./scope { Label, Scope }
 

@@ -4,9 +4,10 @@
 import ./answer { Answer }
 import ./entries { Entries, Entry, same_entry_found }
 import ./hierarchy { Hierarchy }
-import ./ladder { Ladder, equal_ladders_accept, met_in_any_form, refuses_an_unknown_name }
-import ./ladder { equal_ladders_lose, equal_ladders_stop, same_name_removed, same_path_added }
-import ./ladder { same_stop_set }
+import ./ladder {
+  Ladder, equal_ladders_accept, equal_ladders_accept_removal, equal_ladders_accept_stop,
+  met_in_any_form, refuses_an_unknown_name, same_name_removed, same_path_added, same_stop_set,
+}
 import ./scope { Label, Scope }
 import ./total { Total }
 import ./totals { Observation, Totals, history_is_ignored, votes_ignore_history }
@@ -245,11 +246,11 @@ fn apply_to_both(edit a: Totals, edit b: Totals, id: Str, change: Change) {
       :add(_, _) | :remove(_) | :remove_where(_) => {}
       :add_path(tier, path) => same_path_added(a_before, b_before, a.ladder, b.ladder, tier, path)
       :remove_name(label) => {
-        equal_ladders_lose(a_before, b_before, label)
+        equal_ladders_accept_removal(a_before, b_before, label)
         same_name_removed(a_before, b_before, a.ladder, b.ladder, label)
       }
       :stop(scope, note) => {
-        equal_ladders_stop(a_before, b_before, scope, note)
+        equal_ladders_accept_stop(a_before, b_before, scope, note)
         same_stop_set(a_before, b_before, a.ladder, b.ladder, scope, note)
       }
       :lift_stop(scope) => same_stop_set(a_before, b_before, a.ladder, b.ladder, scope, none)

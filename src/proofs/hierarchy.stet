@@ -3,7 +3,7 @@
 part of hierarchy
 
 // Adding a path to equal hierarchies leaves them equal.
-internal proof fn has_one_result(
+internal proof fn stay_equal_with_a_path(
   a_before: Hierarchy,
   b_before: Hierarchy,
   a: Hierarchy,
@@ -19,8 +19,8 @@ internal proof fn has_one_result(
   }
 }
 
-// So does taking a name out.
-internal proof fn leaves_one_rest(
+// Taking a name out of equal hierarchies leaves them equal.
+internal proof fn stay_equal_without_a_name(
   a_before: Hierarchy,
   b_before: Hierarchy,
   a: Hierarchy,

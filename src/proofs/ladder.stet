@@ -86,7 +86,7 @@ internal proof fn equal_ladders_accept(a: Ladder, b: Ladder) {
   equal_ladders_agree(a, b)
 }
 
-internal proof fn equal_ladders_stop(a: Ladder, b: Ladder, scope: Scope, note: Str) {
+internal proof fn equal_ladders_accept_stop(a: Ladder, b: Ladder, scope: Scope, note: Str) {
   require a == b
   claim a.accepts_stop(scope, note) == b.accepts_stop(scope, note)
 
@@ -94,7 +94,7 @@ internal proof fn equal_ladders_stop(a: Ladder, b: Ladder, scope: Scope, note: S
   prove every other: Scope { a.is_form_of(other, scope) == b.is_form_of(other, scope) }
 }
 
-internal proof fn equal_ladders_lose(a: Ladder, b: Ladder, label: Label) {
+internal proof fn equal_ladders_accept_removal(a: Ladder, b: Ladder, label: Label) {
   require a == b
   claim a.can_lose(label) == b.can_lose(label)
   claim every key: List<Text> { a.is_in_key(label, key) == b.is_in_key(label, key) }
@@ -123,7 +123,7 @@ internal proof fn same_path_added(
   if a.is_with_path(a_before, tier, path) and b.is_with_path(b_before, tier, path) {
     prove every part in 0..a.hierarchies.size { a.hierarchies[part] == b.hierarchies[part] } by {
       if a_before.hierarchies[part].tiers.has(tier) {
-        has_one_result(
+        stay_equal_with_a_path(
           a_before.hierarchies[part],
           b_before.hierarchies[part],
           a.hierarchies[part],
@@ -152,7 +152,7 @@ internal proof fn same_name_removed(
   if a.is_without(a_before, label) and b.is_without(b_before, label) {
     prove every part in 0..a.hierarchies.size { a.hierarchies[part] == b.hierarchies[part] } by {
       if a_before.hierarchies[part].tiers.find(label.tier) is some(depth) {
-        leaves_one_rest(
+        stay_equal_without_a_name(
           a_before.hierarchies[part],
           b_before.hierarchies[part],
           a.hierarchies[part],
