@@ -6,7 +6,7 @@ import ./answer { Answer }
 import ./ladder { Ladder, Level, equal_ladders_agree }
 import ./problem { Problem }
 import ./scope { Label, Scope }
-import ./search { Verdict, climb, has_one_answer, is_first_that_decides }
+import ./search { Verdict, climb, has_one_ending, is_first_that_decides }
 import ./window { Window }
 
 // Its age is counted from `at`.

@@ -524,7 +524,7 @@ internal spec fn Ladder.extends(self, before: Ladder) -> Bool {
 
 // Whether a key's search tries the same levels, scopes and stops on another ladder.
 internal spec fn Ladder.searches_like(self, other: Ladder, key: [Text]) -> Bool {
-  @levels == other.levels and identical(@stops, other.stops) and @widens_like(other, key)
+  @levels == other.levels and @stops == other.stops and @widens_like(other, key)
 }
 
 // Whether a key has the same scope at each level on another ladder, or lacks the same name there.

@@ -2,7 +2,7 @@
 // proved.
 
 import ./answer { Answer }
-import ./entries { Entries, Entry, same_entry_found }
+import ./entries { Entries, Entry }
 import ./hierarchy { Hierarchy }
 import ./ladder {
   Ladder, equal_ladders_accept, equal_ladders_accept_removal, equal_ladders_accept_stop,
@@ -10,8 +10,7 @@ import ./ladder {
 }
 import ./scope { Label, Scope }
 import ./total { Total }
-import ./totals { Observation, Totals, history_is_ignored, votes_ignore_history }
-import ./totals { same_poll_found, same_total_found }
+import ./totals { Observation, Totals, history_is_ignored }
 
 // Removing an observation gives the answers that there would have been without it, whatever else
 // was changed in between.
@@ -41,11 +40,9 @@ pub fn remove_restores(
   with_it.remove(id)
   restored = with_it.lookup(key, now)
   expected = without_it.lookup(key, now)
-  proof history_is_ignored(with_it, without_it, key, now)
-
   restored_votes = with_it.lookup_by_vote(key, now)
   expected_votes = without_it.lookup_by_vote(key, now)
-  proof votes_ignore_history(with_it, without_it, key, now)
+  proof history_is_ignored(with_it, without_it, key, now)
   restored == expected and restored_votes == expected_votes
 }
 
@@ -62,10 +59,8 @@ pub fn other_keys_keep_their_totals(
   var after = copy before
   after.remove_name(label.tier, label.name) catch _ {}
   has_same_total = after.lookup(key, now) == before.lookup(key, now)
-  proof same_total_found(after, before, key, now)
-
   has_same_poll = after.lookup_by_vote(key, now) == before.lookup_by_vote(key, now)
-  proof same_poll_found(after, before, key, now)
+  proof totals.same_answers(after, before, key, now)
   has_same_total and has_same_poll
 }
 
@@ -81,7 +76,7 @@ pub fn other_keys_keep_their_entries(
   var after = copy before
   after.remove_name(label.tier, label.name) catch _ {}
   has_same_entry = after.lookup(key, now) == before.lookup(key, now)
-  proof same_entry_found(after, before, key, now)
+  proof entries.same_answers(after, before, key, now)
   has_same_entry
 }
 

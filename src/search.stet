@@ -89,37 +89,6 @@ internal spec fn is_first_that_decides<V: Owned>(
   }
 }
 
-// If two tables agree on the one true verdict for each scope, they have the same one right answer.
-internal proof fn has_one_answer<V: Owned>(
-  first: Answer<V>,
-  second: Answer<V>,
-  ladder: Ladder,
-  key: [Text],
-  first_is_true: fn(Level, Scope, Verdict<V>) -> Bool,
-  second_is_true: fn(Level, Scope, Verdict<V>) -> Bool,
-) {
-  require is_first_that_decides(first, ladder, key, first_is_true)
-  require is_first_that_decides(second, ladder, key, second_is_true)
-  require every level: Level {
-    every scope: Scope {
-      every x: Verdict<V> {
-        every y: Verdict<V> {
-          if first_is_true(level, scope, x) and second_is_true(level, scope, y) { identical(x, y) }
-        }
-      }
-    }
-  }
-
-  claim identical(first, second)
-
-  both = min(first.misses.size, second.misses.size)
-  widens_one_way(ladder, key, both)
-  prove first.misses.size == second.misses.size
-  prove every level in 0..both { first.misses[level] == second.misses[level] } by {
-    widens_one_way(ladder, key, level)
-  }
-}
-
 internal spec fn Verdict.reason(self) -> Reason? {
   if self is :falls_short(reason) { reason } else { none }
 }
@@ -134,17 +103,21 @@ internal spec fn end_alike<A: Owned, B: Owned>(first: Answer<A>, second: Answer<
   }
 }
 
-// Two searches for different kinds of value end alike if they agree on why each scope falls short.
+// Two searches end alike if they try the same scopes, and agree on why each falls short. They may
+// be of different tables, and for different kinds of value. Every rule that compares two answers
+// rests on this, and then only has the two values left to compare.
 internal proof fn has_one_ending<A: Owned, B: Owned>(
   first: Answer<A>,
   second: Answer<B>,
-  ladder: Ladder,
+  first_ladder: Ladder,
+  second_ladder: Ladder,
   key: [Text],
   first_is_true: fn(Level, Scope, Verdict<A>) -> Bool,
   second_is_true: fn(Level, Scope, Verdict<B>) -> Bool,
 ) {
-  require is_first_that_decides(first, ladder, key, first_is_true)
-  require is_first_that_decides(second, ladder, key, second_is_true)
+  require first_ladder.searches_like(second_ladder, key)
+  require is_first_that_decides(first, first_ladder, key, first_is_true)
+  require is_first_that_decides(second, second_ladder, key, second_is_true)
   require every level: Level {
     every scope: Scope {
       every x: Verdict<A> {
@@ -160,9 +133,9 @@ internal proof fn has_one_ending<A: Owned, B: Owned>(
   claim end_alike(first, second)
 
   both = min(first.misses.size, second.misses.size)
-  widens_one_way(ladder, key, both)
+  widens_one_way(first_ladder, key, both)
   prove first.misses.size == second.misses.size
   prove every level in 0..both { first.misses[level] == second.misses[level] } by {
-    widens_one_way(ladder, key, level)
+    widens_one_way(first_ladder, key, level)
   }
 }

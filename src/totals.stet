@@ -1,13 +1,13 @@
 // A table of observations, each of which is totaled at every level.
 
-part proofs/names, proofs/totals, proofs/votes
+part proofs/totals, proofs/votes
 
-import ./answer { Answer, Found }
+import ./answer { Answer, Found, Reason }
 import ./ladder { Ladder, Level, equal_ladders_agree }
 import ./poll { Poll, Vote }
 import ./problem { Problem }
 import ./scope { Label, Scope }
-import ./search { Verdict, climb, end_alike, has_one_answer, has_one_ending, is_first_that_decides }
+import ./search { Verdict, climb, end_alike, has_one_ending, is_first_that_decides }
 import ./timeline { Band, Measure, Reading, Timeline }
 import ./total { Total }
 import ./window { Window }
@@ -272,7 +272,9 @@ pub fn Totals.lookup_by_vote(self, key: [Text], now: Moment) -> Answer<Poll> fai
 
   // Both kinds of lookup end at the same level, with the same misses, and the same stop if any.
   claim if succeeds and @lookup(key, now) returns plain { end_alike(plain, result) } by {
-    if succeeds and @lookup(key, now) returns plain { same_ending(self, key, now, plain, result) }
+    if succeeds and @lookup(key, now) returns plain {
+      same_ending(self, self, key, now, plain, result)
+    }
   }
 
   // If fewer than half of the sources at the answering level are bad, then whatever and however

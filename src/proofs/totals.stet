@@ -2,80 +2,138 @@
 
 part of totals
 
-// An answer depends only on which levels, paths, stops and observations there are. It doesn't
-// matter in what order the last three came, or what else has come and gone.
+// An answer, by either kind of lookup, depends only on which levels, paths, stops and observations
+// there are. It doesn't matter in what order the last three came, or what else has come and gone.
 pub proof fn history_is_ignored(a: Totals, b: Totals, key: [Text], now: Moment) {
   require a.ladder == b.ladder, a.observations == b.observations
   claim if a.lookup(key, now) returns first and b.lookup(key, now) returns second {
     first == second
   }
 
-  if a.lookup(key, now) returns first and b.lookup(key, now) returns second {
-    same_answer(a, b, key, now, first, second)
+  claim if a.lookup_by_vote(key, now) returns first and b.lookup_by_vote(key, now) returns second {
+    first == second
+  }
+
+  equal_ladders_agree(a.ladder, b.ladder)
+  prove a.ladder.searches_like(b.ladder, key)
+  prove every _, each in a.observations { a.ladder.widens_like(b.ladder, each.key) }
+  same_answers(a, b, key, now)
+}
+
+// A key's answers depend only on the observations and their scopes, and on the levels, scopes and
+// stops that it tries. So they don't depend on a name that neither it nor an observation has.
+internal proof fn same_answers(a: Totals, b: Totals, key: [Text], now: Moment) {
+  require a.observations == b.observations
+  require every _, each in a.observations { a.ladder.widens_like(b.ladder, each.key) }
+  claim if a.lookup(key, now) returns first and b.lookup(key, now) returns second {
+    if a.ladder.searches_like(b.ladder, key) { first == second }
+  }
+
+  claim if a.lookup_by_vote(key, now) returns first and b.lookup_by_vote(key, now) returns second {
+    if a.ladder.searches_like(b.ladder, key) { first == second }
+  }
+
+  same_measures(a, b)
+  if a.ladder.searches_like(b.ladder, key) {
+    if a.lookup(key, now) returns first and b.lookup(key, now) returns second {
+      same_ending(a, b, key, now, first, second)
+    }
+
+    // A total is spelled out by the measures, but it takes a lemma to show that a poll is.
+    if a.lookup_by_vote(key, now) returns first and b.lookup_by_vote(key, now) returns second {
+      same_ending(a, b, key, now, first, second)
+      if first.outcome is :found(x) and second.outcome is :found(y) {
+        window = Window { now, max_age: a.ladder.levels[x.level].max_age }
+        has_one_poll(a, b, x.scope, window, x.value, y.value)
+      }
+    }
   }
 }
 
-spec fn Totals.is_right(self, answer: Answer<Total>, key: [Text], now: Moment) -> Bool {
+// Whether another table counts the same in every scope, which is all that a verdict depends on.
+spec fn Totals.measures_like(self, other: Totals) -> Bool {
+  every scope: Scope {
+    every measure: Measure { @measure(scope, measure) == other.measure(scope, measure) }
+  }
+}
+
+// Whether a scope falls short for this reason, or qualifies if there's none.
+spec fn Totals.has_reason(self, level: Level, scope: Scope, now: Moment, reason: Reason?) -> Bool {
+  if reason is some(given) {
+    @bears_out(level, scope, now, :falls_short(given))
+  } else {
+    any total: Total { @bears_out(level, scope, now, :qualifies(total)) }
+  }
+}
+
+// Whether an answer is right in all but its value, as one from either kind of lookup is.
+spec fn Totals.ends_rightly<V: Owned>(self, answer: Answer<V>, key: [Text], now: Moment) -> Bool {
   is_first_that_decides(
     answer,
     @ladder,
     key,
-    (level, scope, verdict) => @bears_out(level, scope, now, verdict),
+    (level, scope, verdict) => @has_reason(level, scope, now, verdict.reason()),
   )
 }
 
-proof fn same_answer(
+// The two answers may be from one table or two, and each from either kind of lookup.
+proof fn same_ending<A: Owned, B: Owned>(
   a: Totals,
   b: Totals,
   key: [Text],
   now: Moment,
-  first: Answer<Total>,
-  second: Answer<Total>,
+  first: Answer<A>,
+  second: Answer<B>,
 ) {
-  require a.ladder == b.ladder, a.observations == b.observations
-  require a.is_right(first, key, now), b.is_right(second, key, now)
-  claim first == second
+  require a.measures_like(b), a.ladder.searches_like(b.ladder, key)
+  require a.ends_rightly(first, key, now), b.ends_rightly(second, key, now)
+  claim end_alike(first, second)
 
   prove every level: Level {
     every scope: Scope {
-      every x: Verdict<Total> {
-        every y: Verdict<Total> {
-          if a.bears_out(level, scope, now, x) and b.bears_out(level, scope, now, y) { x == y }
+      every x: Reason? {
+        every y: Reason? {
+          if a.has_reason(level, scope, now, x) and b.has_reason(level, scope, now, y) { x == y }
         }
       }
     }
   } by {
-    same_verdict(a, b, level, scope, now, x, y)
+    same_reason(a, b, level, scope, now, x, y)
   }
 
-  is_right_on_an_equal_ladder(b, a.ladder, key, now, second)
-  has_one_answer(
+  has_one_ending(
     first,
     second,
     a.ladder,
+    b.ladder,
     key,
-    (level, scope, verdict) => a.bears_out(level, scope, now, verdict),
-    (level, scope, verdict) => b.bears_out(level, scope, now, verdict),
+    (level, scope, verdict) => a.has_reason(level, scope, now, verdict.reason()),
+    (level, scope, verdict) => b.has_reason(level, scope, now, verdict.reason()),
   )
 }
 
-// As a step of `same_answer`, this takes a long search.
-proof fn is_right_on_an_equal_ladder(
-  table: Totals,
-  ladder: Ladder,
-  key: [Text],
+proof fn same_reason(
+  a: Totals,
+  b: Totals,
+  level: Level,
+  scope: Scope,
   now: Moment,
-  answer: Answer<Total>,
+  x: Reason?,
+  y: Reason?,
 ) {
-  require ladder == table.ladder, table.is_right(answer, key, now)
-  claim is_first_that_decides(
-    answer,
-    ladder,
-    key,
-    (level, scope, verdict) => table.bears_out(level, scope, now, verdict),
-  )
+  require a.measures_like(b)
+  require a.has_reason(level, scope, now, x), b.has_reason(level, scope, now, y)
+  claim x == y
 
-  equal_ladders_agree(ladder, table.ladder)
+  prove every first: Verdict<Total> {
+    every second: Verdict<Total> {
+      if a.bears_out(level, scope, now, first) and b.bears_out(level, scope, now, second) {
+        first == second
+      }
+    }
+  } by {
+    same_verdict(a, b, level, scope, now, first, second)
+  }
 }
 
 proof fn same_verdict(
@@ -87,11 +145,10 @@ proof fn same_verdict(
   x: Verdict<Total>,
   y: Verdict<Total>,
 ) {
-  require a.ladder == b.ladder, a.observations == b.observations
+  require a.measures_like(b)
   require a.bears_out(level, scope, now, x), b.bears_out(level, scope, now, y)
   claim x == y
 
-  same_measures(a, b, scope)
   window = Window { now, max_age: level.max_age }
   sources = a.sources_in(scope, window)
   prove a.are_sources(sources, scope, window) and b.are_sources(sources, scope, window)
@@ -115,14 +172,27 @@ proof fn same_verdict(
   prove x == y by { cases x }
 }
 
-proof fn same_measures(a: Totals, b: Totals, scope: Scope) {
-  require a.ladder == b.ladder, a.observations == b.observations
-  claim every measure: Measure { a.measure(scope, measure) == b.measure(scope, measure) } by {
-    equal_ladders_agree(a.ladder, b.ladder)
-    prove every key: List<Text> { a.ladder.covers(scope, key) == b.ladder.covers(scope, key) }
-    prove observed(b.observations, a.ladder, scope, measure)
-      == observed(b.observations, b.ladder, scope, measure)
+proof fn same_measures(a: Totals, b: Totals) {
+  require a.observations == b.observations
+  require every _, each in a.observations { a.ladder.widens_like(b.ladder, each.key) }
+  claim a.measures_like(b)
+
+  observed_alike(a.observations, a.ladder, b.ladder)
+  prove every scope: Scope {
+    every measure: Measure { a.measure(scope, measure) == b.measure(scope, measure) }
+  } by {
+    prove observed(a.observations, a.ladder, scope, measure)
+      == observed(a.observations, b.ladder, scope, measure)
     permutation_of_equal_maps(a.observations, b.observations)
+  }
+}
+
+proof fn observed_alike(observations: Map<Text, Observation>, a: Ladder, b: Ladder) {
+  require every _, each in observations { a.widens_like(b, each.key) }
+  claim every scope: Scope {
+    every measure: Measure {
+      observed(observations, a, scope, measure) == observed(observations, b, scope, measure)
+    }
   }
 }
 
