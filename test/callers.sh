@@ -181,6 +181,19 @@ fn has_enough(table: Totals, key: [Text], now: Moment) -> Bool {
   found.value.count >= table.ladder.levels[found.level].min_sources
 }
 
+// This can't be proved without the lookup's own claim that one source can't pass for several.
+fn corroborated(table: Totals, key: [Text], now: Moment) -> Answer<Total> {
+  claim if succeeds
+      and result.outcome is :found(found)
+      and table.ladder.levels[found.level].min_sources >= 2 {
+    every source: Text {
+      any _, each in table.observations { each.source != source }
+    }
+  }
+
+  table.lookup(key, now)
+}
+
 fn has_same_misses(table: Totals, key: [Text], now: Moment) -> Bool {
   claim if succeeds { result }
 
@@ -220,6 +233,7 @@ fn main() {
   }
 
   is_enough = has_enough(totals, ["York"], now)
+  _ = corroborated(totals, ["York"], now)
   is_alike = has_same_misses(totals, ["York"], now)
   Console.print("{is_enough} {is_alike} {safe_median(totals, ["York"], now, Set()) else 0}")
 }
