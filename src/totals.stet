@@ -204,81 +204,35 @@ pub fn Totals.lift_stop(edit self, scope: Scope) -> ignorable Text? fails Proble
 pub fn Totals.lookup(self, key: [Text], now: Moment) -> Answer<Total> fails Problem {
   claim never panics
   claim fails == (key.size != @ladder.hierarchies.size)
-  claim if succeeds {
-    is_first_that_decides(
-      result,
-      @ladder,
-      key,
-      (level, scope, verdict) => @bears_out(level, scope, now, verdict),
-    )
-  }
+  claim if succeeds { @is_right(result, key, now) }
+  claim if succeeds and result.outcome is :found(found) { @has_fresh_observation(found, now) }
 
-  // No value comes out of thin air, or from the future, or from past the level's age limit.
-  claim if succeeds and result.outcome is :found(found) {
-    any _, observation in @observations {
-      @ladder.covers(found.scope, observation.key)
-        and observation.at <= now
-        and (@ladder.levels[found.level].max_age is not some(limit)
-          or now - observation.at <= limit)
-    }
-  }
-
-  // One source can't pass for several, however much it reports.
-  claim if succeeds
-      and result.outcome is :found(found)
-      and @ladder.levels[found.level].min_sources >= 2 {
-    every source: Text { @has_other_source(found.scope, source) }
-  }
-
-  // Each of the sources that the level asks for has an observation in the total.
-  claim if succeeds and result.outcome is :found(found) {
-    found.value.count >= @ladder.levels[found.level].min_sources
-  } by {
-    if succeeds and result.outcome is :found(found) {
-      each_source_is_counted(self, @ladder.levels[found.level], found.scope, now, found.value)
-    }
+  // This follows from `is_right`, but by lemmas that a caller can't cite (see test/callers.sh).
+  claim if succeeds and result.outcome is :found(found) { @rests_on_its_sources(found) } by {
+    if succeeds { a_total_has_its_sources(self, key, now, result) }
   }
 
   @ladder.check_key(key)
-  answer = climb(@ladder, key, (level, scope) => @judge(level, scope, now))
-  prove if answer.outcome is :found(found) and @ladder.levels[found.level].min_sources >= 2 {
-    every source: Text { @has_other_source(found.scope, source) }
-  } by {
-    if answer.outcome is :found(found) {
-      one_source_is_not_two(self, @ladder.levels[found.level], found.scope, now, found.value)
-    }
-  }
-
-  answer
+  climb(@ladder, key, (level, scope) => @judge(level, scope, now))
 }
 
 // Ends where `lookup` does, with the same misses, but gives each source there one vote.
 pub fn Totals.lookup_by_vote(self, key: [Text], now: Moment) -> Answer<Poll> fails Problem {
   claim never panics
   claim fails == (key.size != @ladder.hierarchies.size)
-  claim if succeeds {
-    is_first_that_decides(
-      result,
-      @ladder,
-      key,
-      (level, scope, verdict) => @bears_out_by_vote(level, scope, now, verdict),
-    )
-  }
+  claim if succeeds { @is_right_by_vote(result, key, now) }
 
-  // A median never rests on too few votes, or on votes that are too far apart.
-  claim if succeeds and result.outcome is :found(found) {
-    suits(found.value, @ladder.levels[found.level])
-  }
-
-  // Both kinds of lookup end at the same level, with the same misses, and the same stop if any.
+  // These follow from that, but by lemmas that a caller can't cite (see test/callers.sh).
   claim if succeeds and @lookup(key, now) returns plain { end_alike(plain, result) } by {
     if succeeds and @lookup(key, now) returns plain {
       same_ending(self, self, key, now, plain, result)
     }
   }
 
-  // If fewer than half of the sources at the answering level are bad, then whatever and however
-  // much they report, the median lies between two fresh values that the others reported there.
+  claim if succeeds and result.outcome is :found(found) { @suits_its_level(found) } by {
+    if succeeds and result.outcome is :found(found) { a_poll_suits_its_level(self, found, now) }
+  }
+
   claim every bad: Set<Text> {
     if succeeds and result.outcome is :found(found) { @outvotes(bad, found, now) }
   } by {
@@ -286,14 +240,7 @@ pub fn Totals.lookup_by_vote(self, key: [Text], now: Moment) -> Answer<Poll> fai
   }
 
   @ladder.check_key(key)
-  answer = climb(@ladder, key, (level, scope) => @judge_by_vote(level, scope, now))
-  prove if answer.outcome is :found(found) { suits(found.value, @ladder.levels[found.level]) } by {
-    if answer.outcome is :found(found) {
-      a_poll_suits_its_level(self, @ladder.levels[found.level], found.scope, now, found.value)
-    }
-  }
-
-  answer
+  climb(@ladder, key, (level, scope) => @judge_by_vote(level, scope, now))
 }
 
 fn Totals.judge(self, level: Level, scope: Scope, now: Moment) -> Verdict<Total> {
@@ -364,7 +311,78 @@ fn Totals.poll(self, scope: Scope, window: Window) -> Poll {
 
 fn Observation.reading(self) -> Reading { Reading { at: @at, source: @source, value: @value } }
 
-// The claims are written in terms of these definitions, which are never compiled.
+// The claims are written in terms of these definitions, which are never compiled. The first few
+// say what a lookup promises, and the rest say what's true of one scope.
+
+// Whether an answer is from the first level that decides, with a true reason for each miss.
+spec fn Totals.is_right(self, answer: Answer<Total>, key: [Text], now: Moment) -> Bool {
+  is_first_that_decides(
+    answer,
+    @ladder,
+    key,
+    (level, scope, verdict) => @bears_out(level, scope, now, verdict),
+  )
+}
+
+spec fn Totals.is_right_by_vote(self, answer: Answer<Poll>, key: [Text], now: Moment) -> Bool {
+  is_first_that_decides(
+    answer,
+    @ladder,
+    key,
+    (level, scope, verdict) => @bears_out_by_vote(level, scope, now, verdict),
+  )
+}
+
+// No value comes out of thin air, or from the future, or from past the level's age limit. This
+// doesn't go by `Window` or `bears_out`, so that it can't share a mistake with them.
+spec fn Totals.has_fresh_observation(self, found: Found<Total>, now: Moment) -> Bool {
+  level = @ladder.levels.get(found.level) else return false
+  any _, observation in @observations {
+    @ladder.covers(found.scope, observation.key)
+      and observation.at <= now
+      and (level.max_age is not some(limit) or now - observation.at <= limit)
+  }
+}
+
+// Each of the sources that the level asks for has an observation in the total, and one source can't
+// pass for several, however much it reports.
+spec fn Totals.rests_on_its_sources(self, found: Found<Total>) -> Bool {
+  level = @ladder.levels.get(found.level) else return false
+  found.value.count >= level.min_sources
+    and (level.min_sources < 2 or every source: Text { @has_other_source(found.scope, source) })
+}
+
+spec fn Totals.has_other_source(self, scope: Scope, source: Str) -> Bool {
+  any _, observation in @observations {
+    @ladder.covers(scope, observation.key) and observation.source != source
+  }
+}
+
+// A median never rests on too few votes, or on votes that are too far apart.
+spec fn Totals.suits_its_level(self, found: Found<Poll>) -> Bool {
+  level = @ladder.levels.get(found.level) else return false
+  poll = found.value
+  poll.votes.size >= level.min_sources
+    and poll.low <= poll.median <= poll.high
+    and (level.max_spread is not some(limit) or poll.is_within(limit))
+}
+
+// If fewer than half of the sources at the answering level are bad, then whatever and however much
+// they report, the median lies between two fresh values that the others reported there.
+spec fn Totals.outvotes(self, bad: Set<Text>, found: Found<Poll>, now: Moment) -> Bool {
+  poll = found.value
+  if 2 * bad.size >= poll.votes.size { return true }
+
+  level = @ladder.levels.get(found.level) else return false
+  window = Window { now, max_age: level.max_age }
+  others = @observations.values().filter(
+    each => @ladder.covers(found.scope, each.key)
+      and window.has(each.at)
+      and not bad.has(each.source)
+  )
+
+  others.any(each => each.value <= poll.median) and others.any(each => each.value >= poll.median)
+}
 
 // A measure of a scope, worked out from the observations themselves.
 spec fn observed(
@@ -485,16 +503,4 @@ spec fn Totals.is_vote(self, vote: Vote, scope: Scope, window: Window) -> Bool {
     @measure(scope, :count_in(:below(vote.value), vote.source, window)),
     @measure(scope, :count_in(:above(vote.value), vote.source, window)),
   )
-}
-
-spec fn suits(poll: Poll, level: Level) -> Bool {
-  poll.votes.size >= level.min_sources
-    and poll.low <= poll.median <= poll.high
-    and (level.max_spread is not some(limit) or poll.is_within(limit))
-}
-
-spec fn Totals.has_other_source(self, scope: Scope, source: Str) -> Bool {
-  any _, observation in @observations {
-    @ladder.covers(scope, observation.key) and observation.source != source
-  }
 }

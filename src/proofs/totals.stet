@@ -212,6 +212,19 @@ spec fn Totals.sources_in(self, scope: Scope, window: Window) -> SpecSet<Text> {
     .filter(source => @measure(scope, :count_from(source, window)) > 0)
 }
 
+proof fn a_total_has_its_sources(table: Totals, key: [Text], now: Moment, answer: Answer<Total>) {
+  require table.is_right(answer, key, now)
+  claim if answer.outcome is :found(found) { table.rests_on_its_sources(found) }
+
+  if answer.outcome is :found(found) {
+    level = table.ladder.levels[found.level]
+    each_source_is_counted(table, level, found.scope, now, found.value)
+    if level.min_sources >= 2 {
+      one_source_is_not_two(table, level, found.scope, now, found.value)
+    }
+  }
+}
+
 proof fn one_source_is_not_two(
   table: Totals,
   level: Level,

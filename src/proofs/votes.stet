@@ -2,22 +2,6 @@
 
 part of totals
 
-// Whether a median is within what the other sources reported, unless half or more are bad.
-spec fn Totals.outvotes(self, bad: Set<Text>, found: Found<Poll>, now: Moment) -> Bool {
-  poll = found.value
-  if 2 * bad.size >= poll.votes.size { return true }
-
-  level = @ladder.levels.get(found.level) else return false
-  window = Window { now, max_age: level.max_age }
-  others = @observations.values().filter(
-    each => @ladder.covers(found.scope, each.key)
-      and window.has(each.at)
-      and not bad.has(each.source)
-  )
-
-  others.any(each => each.value <= poll.median) and others.any(each => each.value >= poll.median)
-}
-
 proof fn a_poll_outvotes(table: Totals, bad: Set<Text>, found: Found<Poll>, now: Moment) {
   spec poll = found.value
   spec window = Window { now, max_age: table.ladder.levels[found.level].max_age }
@@ -60,23 +44,22 @@ proof fn a_vote_was_reported(table: Totals, scope: Scope, window: Window, vote: 
     < table.measure(scope, :count_from(vote.source, window))
 }
 
-proof fn a_poll_suits_its_level(
-  table: Totals,
-  level: Level,
-  scope: Scope,
-  now: Moment,
-  poll: Poll,
-) {
-  require table.bears_out_by_vote(level, scope, now, :qualifies(poll))
-  claim suits(poll, level)
+proof fn a_poll_suits_its_level(table: Totals, found: Found<Poll>, now: Moment) {
+  spec poll = found.value
+  spec level = table.ladder.levels[found.level]
+
+  require found.level < table.ladder.levels.size
+  require table.bears_out_by_vote(level, found.scope, now, :qualifies(poll))
+
+  claim table.suits_its_level(found)
 
   window = Window { now, max_age: level.max_age }
-  sources = table.sources_in(scope, window)
+  sources = table.sources_in(found.scope, window)
   pigeonhole(sources.keys(), source => source, poll.votes.map(vote => vote.source))
   prove every other: Poll {
-    if table.is_poll(other, scope, window) { other == poll }
+    if table.is_poll(other, found.scope, window) { other == poll }
   } by {
-    has_one_poll(table, table, scope, window, other, poll)
+    has_one_poll(table, table, found.scope, window, other, poll)
   }
 }
 
