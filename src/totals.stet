@@ -249,9 +249,8 @@ fn Totals.judge(self, level: Level, scope: Scope, now: Moment) -> Verdict<Total>
 
   // Votes take far longer to work out than a total, so only a level with a limit does that.
   verdict = @judge_evidence(level, scope, now)
-  if verdict is :qualifies(_) and level.max_spread is some(limit) {
-    poll = @poll(scope, Window { now, max_age: level.max_age })
-    if poll.spread_over(limit) is some(reason) { return :falls_short(reason) }
+  if verdict is :qualifies(_) and level.max_spread is not none {
+    if @judge_spread(level, scope, now) is :falls_short(reason) { return :falls_short(reason) }
   }
 
   verdict
@@ -262,13 +261,7 @@ fn Totals.judge_by_vote(self, level: Level, scope: Scope, now: Moment) -> Verdic
   claim @bears_out_by_vote(level, scope, now, result)
 
   if @judge_evidence(level, scope, now) is :falls_short(reason) { return :falls_short(reason) }
-
-  poll = @poll(scope, Window { now, max_age: level.max_age })
-  if level.max_spread is some(limit) and poll.spread_over(limit) is some(reason) {
-    return :falls_short(reason)
-  }
-
-  :qualifies(poll)
+  @judge_spread(level, scope, now)
 }
 
 // Judges a scope by all that a level asks for, except its limit on spread.
@@ -290,6 +283,18 @@ fn Totals.judge_evidence(self, level: Level, scope: Scope, now: Moment) -> Verdi
   }
 
   :qualifies(total)
+}
+
+// Works out the votes of a scope that has enough evidence, and applies any limit on their spread.
+fn Totals.judge_spread(self, level: Level, scope: Scope, now: Moment) -> Verdict<Poll> {
+  proved require @measure(scope, :count(Window { now, max_age: level.max_age })) > 0
+
+  poll = @poll(scope, Window { now, max_age: level.max_age })
+  if level.max_spread is some(limit) and poll.spread_over(limit) is some(reason) {
+    return :falls_short(reason)
+  }
+
+  :qualifies(poll)
 }
 
 fn Totals.poll(self, scope: Scope, window: Window) -> Poll {
