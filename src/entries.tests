@@ -1,9 +1,9 @@
 import ./answer { Stop }
-import ./groceries { day, found, ladder_of, reasons }
+import /tests/helpers { day, found, grocery_ladder, on_day, reasons }
 
 fn prices() -> Entries<Int> {
-  Entries.new(ladder_of([
-    Level { keeps: ["product", "town"], min_sources: 2, max_age: 24h * 7 },
+  Entries.new(grocery_ladder([
+    Level { keeps: ["product", "town"], min_sources: 2, max_age: day * 7 },
     Level { keeps: ["category", "region"], min_sources: 1 },
     Level { keeps: [] },
   ]))
@@ -13,7 +13,7 @@ fn milk_in_leeds() -> Scope { Scope([("product", "milk"), ("town", "Leeds")]) }
 fn dairy_in_north() -> Scope { Scope([("category", "dairy"), ("region", "North")]) }
 
 fn entry(value: Int, on: Int, sources: [Text]) -> Entry<Int> {
-  Entry { value, at: day(on), sources: Set.of(sources) }
+  Entry { value, at: on_day(on), sources: Set.of(sources) }
 }
 
 fn stocked() -> Entries<Int> {
@@ -25,29 +25,29 @@ fn stocked() -> Entries<Int> {
 }
 
 test "the answer comes from the first level that qualifies" {
-  expect found(stocked().lookup(["milk", "Leeds"], day(10))) == (0, 95)
-  expect found(stocked().lookup(["brie", "York"], day(10))) == (1, 150)
-  expect found(stocked().lookup(["milk", "Bath"], day(10))) == (2, 200)
+  expect found(stocked().lookup(["milk", "Leeds"], on_day(10))) == (0, 95)
+  expect found(stocked().lookup(["brie", "York"], on_day(10))) == (1, 150)
+  expect found(stocked().lookup(["milk", "Ely"], on_day(10))) == (2, 200)
 }
 
 test "an entry is fresh from its own time until exactly max_age later" {
   key: List<Text> = ["milk", "Leeds"]
-  expect reasons(stocked().lookup(key, day(10) - 1us)) == [:in_future]
-  expect reasons(stocked().lookup(key, each(day(10), day(17)))) == []
-  expect reasons(stocked().lookup(key, day(17) + 1us)) == [:too_old(24h * 7 + 1us)]
+  expect reasons(stocked().lookup(key, on_day(10) - 1us)) == [:in_future]
+  expect reasons(stocked().lookup(key, each(on_day(10), on_day(17)))) == []
+  expect reasons(stocked().lookup(key, on_day(17) + 1us)) == [:too_old(day * 7 + 1us)]
 }
 
 test "a source that's listed twice counts once" {
   var table = stocked()
   table.put(milk_in_leeds(), entry(95, 10, ["ann", "ann"]))
-  expect reasons(table.lookup(["milk", "Leeds"], day(10))) == [:too_few_sources(1, 2)]
+  expect reasons(table.lookup(["milk", "Leeds"], on_day(10))) == [:too_few_sources(1, 2)]
 }
 
 test "if nothing qualifies, every level says why" {
   var table = prices()
   table.put(milk_in_leeds(), entry(95, 0, []))
   table.put(dairy_in_north(), entry(150, 0, []))
-  answer = table.lookup(["milk", "Leeds"], day(9))
+  answer = table.lookup(["milk", "Leeds"], on_day(9))
   expect answer.outcome is :exhausted
   expect answer.misses.map(miss => "{miss}") == [
     "level 0 (product milk, town Leeds): too old, at 9 days",
@@ -58,23 +58,23 @@ test "if nothing qualifies, every level says why" {
 
 test "an unknown name misses the levels that keep its part, until it's added" {
   var table = stocked()
-  answer = table.lookup(["kefir", "Leeds"], day(10))
+  answer = table.lookup(["kefir", "Leeds"], on_day(10))
   expect found(answer) == (2, 200)
   expect "{answer.misses[1]}" == "level 1: product kefir isn't in its hierarchy"
 
   table.add_path("product", ["kefir", "dairy"])
-  expect found(table.lookup(["kefir", "Leeds"], day(10))) == (1, 150)
+  expect found(table.lookup(["kefir", "Leeds"], on_day(10))) == (1, 150)
 }
 
 test "levels that keep the same tiers share an entry" {
-  var table = Entries<Text>.new(ladder_of([
-    Level { keeps: ["town"], max_age: 24h },
+  var table = Entries<Text>.new(grocery_ladder([
+    Level { keeps: ["town"], max_age: day },
     Level { keeps: ["town"] },
   ]))
 
-  table.put(Scope([("town", "York")]), Entry { value: "wet", at: day(0) })
-  expect found(table.lookup(["rye", "York"], day(1))) == (0, "wet")
-  expect found(table.lookup(["rye", "York"], day(2))) == (1, "wet")
+  table.put(Scope([("town", "York")]), Entry { value: "wet", at: on_day(0) })
+  expect found(table.lookup(["rye", "York"], on_day(1))) == (0, "wet")
+  expect found(table.lookup(["rye", "York"], on_day(2))) == (1, "wet")
 }
 
 test "an entry can be read, replaced and removed, whatever the order of its labels" {
@@ -84,12 +84,12 @@ test "an entry can be read, replaced and removed, whatever the order of its labe
   expect table.get(swapped)?.value == 99
   expect table.remove(swapped)?.value == 99
   expect table.remove(swapped) is none and table.get(swapped) is none
-  expect found(table.lookup(["milk", "Leeds"], day(10))) == (1, 150)
+  expect found(table.lookup(["milk", "Leeds"], on_day(10))) == (1, 150)
 }
 
 test "a bad key or scope is refused" {
   var table = stocked()
-  expect table.lookup(["milk"], day(0)) fails :wrong_key_size(_)
+  expect table.lookup(["milk"], on_day(0)) fails :wrong_key_size(_)
   expect table.put(Scope([("town", "Leeds")]), entry(1, 0, [])) fails :unreachable(_)
   expect table == stocked()
 }
@@ -97,7 +97,7 @@ test "a bad key or scope is refused" {
 test "a stop ends the search, though its own level and a later one would qualify" {
   var table = stocked()
   table.stop(dairy_in_north(), "recalled")
-  answer = table.lookup(["brie", "York"], day(each(-1, 10, 100_000)))
+  answer = table.lookup(["brie", "York"], on_day(each(-1, 10, 100_000)))
   expect answer.outcome == :stopped(Stop { level: 1, scope: dairy_in_north(), note: "recalled" })
   expect reasons(answer) == [:no_entry]
 }
@@ -105,8 +105,8 @@ test "a stop ends the search, though its own level and a later one would qualify
 test "a stop leaves alone the searches that don't reach it" {
   var table = stocked()
   table.stop(dairy_in_north(), "recalled")
-  expect found(table.lookup(["milk", "Leeds"], day(10))) == (0, 95)
-  expect found(table.lookup(["milk", "Bath"], day(10))) == (2, 200)
+  expect found(table.lookup(["milk", "Leeds"], on_day(10))) == (0, 95)
+  expect found(table.lookup(["milk", "Ely"], on_day(10))) == (2, 200)
 }
 
 test "lifting a stop brings back the entry beneath it" {
@@ -126,7 +126,7 @@ test "a stop that could never be reached is refused" {
 test "an unknown name passes over a stop on the group that it would be in" {
   var table = stocked()
   table.stop(dairy_in_north(), "recalled")
-  answer = table.lookup(["milk", "leeds"], day(10))
+  answer = table.lookup(["milk", "leeds"], on_day(10))
   expect found(answer) == (2, 200)
   expect answer.misses[1].reason is :unknown_name(label) and label.name == "leeds"
 }

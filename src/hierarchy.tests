@@ -1,4 +1,5 @@
-fn places() -> Hierarchy {
+// These need a third tier, which the shared `places` lacks.
+fn yorkshire() -> Hierarchy {
   Hierarchy.new(
     ["town", "region", "country"],
     [["Leeds", "Yorkshire", "England"], ["York", "Yorkshire", "England"]],
@@ -6,13 +7,13 @@ fn places() -> Hierarchy {
 }
 
 test "a name generalizes to each tier above it" {
-  expect places().generalize("Leeds", 0) == "Leeds"
-  expect places().generalize("Leeds", 1) == "Yorkshire"
-  expect places().generalize("York", 2) == "England"
+  expect yorkshire().generalize("Leeds", 0) == "Leeds"
+  expect yorkshire().generalize("Leeds", 1) == "Yorkshire"
+  expect yorkshire().generalize("York", 2) == "England"
 }
 
 test "an unknown name generalizes to nothing, even if a wider tier has it" {
-  expect places().generalize(each("Paris", "Yorkshire", ""), each(0..3)) is none
+  expect yorkshire().generalize(each("Paris", "Yorkshire", ""), each(0..3)) is none
 }
 
 test "a hierarchy with one tier and no paths knows every name" {
@@ -20,7 +21,7 @@ test "a hierarchy with one tier and no paths knows every name" {
 }
 
 test "two tiers can use the same name" {
-  var hierarchy = places()
+  var hierarchy = yorkshire()
   hierarchy.add_path("town", ["New York", "New York", "USA"])
   hierarchy.add_path("town", ["Yorkshire", "New York", "USA"])
   expect hierarchy.generalize("Yorkshire", 1) == "New York"
@@ -28,20 +29,20 @@ test "two tiers can use the same name" {
 }
 
 test "a group can be added before it has members" {
-  var hierarchy = places()
+  var hierarchy = yorkshire()
   hierarchy.add_path("region", ["Fife", "Scotland"])
   expect hierarchy.knows(1, "Fife") and hierarchy.knows(2, "Scotland")
   expect not hierarchy.knows(0, "Fife")
 }
 
 test "adding a path again changes nothing" {
-  var hierarchy = places()
+  var hierarchy = yorkshire()
   hierarchy.add_path("town", ["Leeds", "Yorkshire", "England"])
-  expect hierarchy == places()
+  expect hierarchy == yorkshire()
 }
 
 test "a bad path is refused whole" {
-  var hierarchy = places()
+  var hierarchy = yorkshire()
   expect hierarchy.add_path("town", ["Leeds", "Kent", "England"]) fails :other_parent("Leeds")
   expect hierarchy.add_path("town", ["Hull", "Yorkshire", "Wales"]) fails :other_parent("Yorkshire")
   expect hierarchy.add_path("town", ["York", "Yorkshire", "Wales"]) fails :other_parent("Yorkshire")
@@ -51,7 +52,7 @@ test "a bad path is refused whole" {
     given: 2,
   })
 
-  expect hierarchy == places()
+  expect hierarchy == yorkshire()
 }
 
 test "a hierarchy needs tiers, each with its own name" {

@@ -1,4 +1,4 @@
-import ./groceries { ladder_of, places, products }
+import /tests/helpers { grocery_ladder, places, products }
 
 fn widened(ladder: Ladder, key: [Text]) -> Text {
   match ladder.widen(key, 0) {
@@ -7,7 +7,7 @@ fn widened(ladder: Ladder, key: [Text]) -> Text {
   }
 }
 
-fn keeping(keeps: [Text]) -> Ladder { ladder_of([Level { keeps }]) }
+fn keeping(keeps: [Text]) -> Ladder { grocery_ladder([Level { keeps }]) }
 
 test "a level keeps, generalizes or drops each part" {
   key: List<Text> = ["milk", "Leeds"]
@@ -18,7 +18,7 @@ test "a level keeps, generalizes or drops each part" {
 }
 
 test "a level's tiers can be listed in any order" {
-  expect widened(keeping(["region", "product"]), ["rye", "Bath"]) == "product rye, region South"
+  expect widened(keeping(["region", "product"]), ["rye", "Ely"]) == "product rye, region East"
 }
 
 test "an unknown name only matters where its part is kept" {
@@ -35,11 +35,11 @@ test "a name can be added to a ladder that's in use" {
 }
 
 test "a ladder that makes no sense is refused" {
-  expect ladder_of([]) fails :no_levels
+  expect grocery_ladder([]) fails :no_levels
   expect keeping(["county"]) fails :unknown_tier("county")
   expect keeping(["town", "product", "region"]) fails :part_kept_twice("region")
   expect keeping(["town", "town"]) fails :part_kept_twice("town")
-  expect ladder_of([Level { keeps: [], max_age: -1us }]) fails :negative_max_age
+  expect grocery_ladder([Level { keeps: [], max_age: -1us }]) fails :negative_max_age
   expect Ladder.new([places(), products(), places()], [Level { keeps: [] }]) fails :repeated_tier(
     "town"
   )

@@ -1,5 +1,5 @@
 import random
-import ./groceries { day }
+import /tests/helpers { on_day }
 
 // With so few choices, readings often tie, and equal ones are split between blocks.
 type Day = Int where 0 <= it <= 4
@@ -9,11 +9,15 @@ type Step = add(Day, Source, Int) | remove(u8)
 fn expect_same(timeline: Timeline, model: [Reading]) {
   expect timeline.is_empty() == model.is_empty()
   for to in -1..=5 {
-    past = model.filter(reading => reading.at <= day(to))
-    expect timeline.latest(day(to)) == past.map(reading => reading.at).max()
+    past = model.filter(reading => reading.at <= on_day(to))
+    expect timeline.latest(on_day(to)) == past.map(reading => reading.at).max()
     for from in -1..=to {
-      window = Window { now: day(to), max_age: if from < 0 { none } else { day(to) - day(from) } }
-      inside = past.filter(reading => reading.at >= day(from))
+      window = Window {
+        now: on_day(to),
+        max_age: if from < 0 { none } else { on_day(to) - on_day(from) },
+      }
+
+      inside = past.filter(reading => reading.at >= on_day(from))
       sum = inside.sum(reading => i128(reading.value))
       expect timeline.total(window)
         == if inside.is_empty() { none } else { Total { count: inside.size, sum } }
@@ -38,7 +42,7 @@ test "a timeline with tiny blocks agrees with a plain list" (steps: List<Step>) 
   for step in steps {
     match step {
       :add(on, source, value) => {
-        reading = Reading { at: day(on), source: source.name, value }
+        reading = Reading { at: on_day(on), source: source.name, value }
         timeline.add(reading, limit: 3)
         model.push(reading)
       }
@@ -55,7 +59,7 @@ test "a timeline with full-sized blocks agrees with a plain list as it fills and
   var rng = random.new(1), timeline = Timeline(), model = List<Reading>()
   for _ in 0..3000 {
     source = Source.all[rng.below(3)]
-    reading = Reading { at: day(rng.below(5)), source: source.name, value: rng.below(3) }
+    reading = Reading { at: on_day(rng.below(5)), source: source.name, value: rng.below(3) }
     timeline.add(reading)
     model.push(reading)
   }

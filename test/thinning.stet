@@ -60,13 +60,13 @@ fn thin_in_many_ways() {
 
 // One source reports once a second, and each day all but one in 300 are removed.
 fn thin_daily_for_60_days() {
-  day = 86_400
+  per_day = 86_400
   places = Hierarchy(["town", "region"], [["Leeds", "North"], ["York", "North"], ["Hull", "East"]])
   var table = Totals(Ladder([places], [Level { keeps: ["town"] }, Level { keeps: ["region"] }]))
-  for n in 0..60 * day {
+  for n in 0..60 * per_day {
     at = Moment.epoch() + 1s * n
     table.add("{n}", Observation { key: ["York"], value: n, source: "meter", at })
-    if n % day == day - 1 { table.remove_where(each => each.value % 300 != 0) }
+    if n % per_day == per_day - 1 { table.remove_where(each => each.value % 300 != 0) }
   }
 
   outcome = table.lookup(["York"], Moment.epoch() + 24h * 60).outcome
