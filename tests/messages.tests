@@ -1,19 +1,13 @@
 // How misses and refusals read, from the calls that give them.
 
-import widen { Hierarchy, Ladder, Level, Observation, Totals }
-
-const then = Moment.epoch()
-const day = 24h
-
-fn places() -> Hierarchy {
-  Hierarchy(["town", "region"], [["Leeds", "North"], ["York", "North"], ["Hull", "East"]])
-}
+import widen { Hierarchy, Ladder, Level, Totals }
+import ./helpers { day, now, places, seen }
 
 // Looks up York's one observation when it's this old.
 fn verdict(max_age: Duration, age: Duration) -> Text {
   var table = Totals(Ladder([places()], [Level { keeps: ["town"], max_age }]))
-  table.add("1", Observation { key: ["York"], value: 100, source: "ann", at: then })
-  answer = table.lookup(["York"], then + age)
+  table.add("1", seen(["York"]))
+  answer = table.lookup(["York"], now + age)
   if answer.outcome is :found(_) { "found" } else { "{answer.misses[0].reason}" }
 }
 
@@ -32,10 +26,10 @@ test "one name or one part isn't plural" {
   expect shops.add_path("shop", ["kiosk", "York"]) fails problem
     and "{problem}" == "the path needs 1 name, and has 2"
 
-  expect shops.lookup(["kiosk", "York"], then) fails problem
+  expect shops.lookup(["kiosk", "York"], now) fails problem
     and "{problem}" == "the key needs 1 part, and has 2"
 
   var towns = places()
-  expect towns.add_path("town", ["Ely"]) fails problem
+  expect towns.add_path("town", ["Hull"]) fails problem
     and "{problem}" == "the path needs 2 names, and has 1"
 }

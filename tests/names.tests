@@ -1,77 +1,55 @@
 // Taking a name out of a table.
 
-import widen { Entries, Entry, Hierarchy, Label, Ladder, Level, Observation, Reason, Scope, Totals }
+import widen { Entries, Entry, Hierarchy, Ladder, Level, Reason, Total, Totals }
 import /src/rebuild { rebuild_totals }
-
-const now = Moment.epoch()
-
-fn town(name: Str) -> Label { Label { tier: "town", name } }
-fn region(name: Str) -> Label { Label { tier: "region", name } }
-fn shop(name: Str) -> Label { Label { tier: "shop", name } }
-fn scope(label: Label) -> Scope { Scope { labels: [label] } }
-
-fn places() -> Hierarchy {
-  Hierarchy(["town", "region"], [["Leeds", "North"], ["York", "North"], ["Ely", "East"]])
-}
-
-fn towns() -> Ladder {
-  Ladder([places()], [Level { keeps: ["town"] }, Level { keeps: ["region"] }, Level { keeps: [] }])
+import ./helpers {
+  found, listed_paths, lookup_both_ways, now, on_day, places, reasons, region, scope_of, seen, shop,
+  stopped, town, town_ladder,
 }
 
 fn shops(names: [Text]) -> Ladder {
   Ladder([Hierarchy(["shop"], names.map(name => [name]))], [Level { keeps: ["shop"] }])
 }
 
-fn seen(key: [Text], at: Moment = now) -> Observation {
-  Observation { key, value: 100, source: "ann", at }
-}
-
-fn paths(table: Totals) -> List<Text> {
-  table.ladder.hierarchies[0].paths().map(path => "{path.tier} {path.names.join(", ")}")
-}
-
 // Checks that both kinds of lookup miss for these reasons, and find 100 at the next level.
-fn expect_100_after(table: Totals, name: Str, reasons: [Reason]) {
-  plain = table.lookup([name], now)
-  by_vote = table.lookup_by_vote([name], now)
-  expect plain.misses.map(miss => miss.reason) == reasons and by_vote.misses == plain.misses
-  expect plain.outcome is :found(found) and found.level == reasons.size and found.value.sum == 100
-  expect by_vote.outcome is :found(found)
-    and found.level == reasons.size
-    and found.value.median == 100
+fn expect_100_after(table: Totals, name: Str, expected: [Reason]) {
+  answer = lookup_both_ways(table, [name])
+  expect reasons(answer) == expected
+  expect found(answer) == (expected.size, Total { count: 1, sum: 100 })
+  expect table.lookup_by_vote([name], now).outcome is :found(hit) and hit.value.median == 100
 }
 
 test "a town that's taken out is unknown, and in none of the paths" {
-  var table = Totals(towns())
+  var table = Totals(town_ladder())
   table.add("1", seen(["Leeds"]))
   table.remove_name("town", "York")
 
   expect_100_after(table, "York", [:unknown_name(town("York")), :unknown_name(town("York"))])
   expect_100_after(table, "Leeds", [])
   expect table.add("2", seen(["York"])) fails :unknown_name(label) and label == town("York")
-  expect table.stop(scope(town("York")), "") fails :unknown_name(label) and label == town("York")
-  expect paths(table) == ["town Ely, East", "town Leeds, North"]
+  expect table.stop(scope_of(town("York")), "") fails :unknown_name(label) and label == town("York")
+  expect listed_paths(table) == ["town Ely, East", "town Leeds, North"]
 }
 
 test "a region can be taken out once it has no town and no stop" {
-  var table = Totals(towns())
+  var table = Totals(town_ladder())
   expect table.remove_name("region", "East") fails :name_in_use(label, :name_beneath)
     and label == region("East")
 
   table.remove_name("town", "Ely")
-  expect paths(table) == ["town Leeds, North", "town York, North", "region East"]
+  expect listed_paths(table) == ["town Leeds, North", "town York, North", "region East"]
 
-  table.stop(scope(region("East")), "closed")
+  table.stop(scope_of(region("East")), "closed")
   expect table.remove_name("region", "East") fails :name_in_use(label, :stop)
     and label == region("East")
 
-  table.lift_stop(scope(region("East")))
+  table.lift_stop(scope_of(region("East")))
   table.remove_name("region", "East")
-  expect paths(table) == ["town Leeds, North", "town York, North"]
+  expect listed_paths(table) == ["town Leeds, North", "town York, North"]
 }
 
 test "a town that's taken out can be added to another region" {
-  var table = Totals(towns())
+  var table = Totals(town_ladder())
   table.add("1", seen(["Leeds"]))
   table.add_path("town", ["Hull", "East"])
   expect table.add_path("town", ["Hull", "North"]) fails :other_parent("Hull")
@@ -82,13 +60,13 @@ test "a town that's taken out can be added to another region" {
 }
 
 test "a stop keeps a town in, and then an observation does, even one that's dated later" {
-  var table = Totals(towns())
-  table.stop(scope(town("York")), "flooded")
-  table.add("1", seen(["York"], now + 24h))
+  var table = Totals(town_ladder())
+  table.stop(scope_of(town("York")), "flooded")
+  table.add("1", seen(["York"], at: on_day(1)))
   expect table.remove_name("town", "York") fails :name_in_use(label, :stop)
     and label == town("York")
 
-  table.lift_stop(scope(town("York")))
+  table.lift_stop(scope_of(town("York")))
   expect table.remove_name("town", "York") fails :name_in_use(label, :observation)
     and label == town("York")
 
@@ -97,21 +75,21 @@ test "a stop keeps a town in, and then an observation does, even one that's date
 }
 
 test "an entry keeps its town in, and one on the region doesn't" {
-  var table = Entries<Text>.new(towns())
-  table.put(scope(town("York")), Entry { value: "van", at: now })
-  table.put(scope(region("North")), Entry { value: "post", at: now })
+  var table = Entries<Text>.new(town_ladder())
+  table.put(scope_of(town("York")), Entry { value: "van", at: now })
+  table.put(scope_of(region("North")), Entry { value: "post", at: now })
   before = table.lookup(["Leeds"], now)
-  expect before.outcome is :found(found) and found.level == 1 and found.value == "post"
+  expect found(before) == (1, "post")
   expect table.remove_name("town", "York") fails :name_in_use(label, :entry)
     and label == town("York")
 
-  table.remove(scope(town("York")))
+  table.remove(scope_of(town("York")))
   table.remove_name("town", "York")
   expect table.lookup(["Leeds"], now) == before
 }
 
 test "a name has to be listed at its tier" {
-  var table = Totals(towns())
+  var table = Totals(town_ladder())
   expect table.remove_name("town", "Hull") fails :unknown_name(label) and label == town("Hull")
   expect table.remove_name("town", "North") fails :unknown_name(label) and label == town("North")
   expect table.remove_name("county", "Kent") fails :unknown_tier("county")
@@ -121,26 +99,26 @@ test "a name has to be listed at its tier" {
 }
 
 test "the same name at another tier stays, and so does its stop" {
-  var table = Totals(towns())
+  var table = Totals(town_ladder())
   table.add_path("town", ["East", "North"])
   table.add("1", seen(["Ely"]))
-  table.stop(scope(region("East")), "closed")
+  table.stop(scope_of(region("East")), "closed")
 
   table.remove_name("town", "East")
-  expect paths(table) == ["town Ely, East", "town Leeds, North", "town York, North"]
+  expect listed_paths(table) == ["town Ely, East", "town Leeds, North", "town York, North"]
   expect_100_after(table, "Ely", [])
-  expect table.ladder.stops.get(scope(region("East"))) == "closed"
+  expect table.ladder.stops.get(scope_of(region("East"))) == "closed"
 }
 
 test "a shop can be taken out of a list, but not out of an open hierarchy" {
   var listed = Totals(shops(["corner", "kiosk", "market"]))
   listed.remove_name("shop", "kiosk")
-  expect listed.stop(scope(shop("kiosk")), "closed") fails :unknown_name(_)
-  expect listed.stop(scope(shop("market")), "closed") succeeds
+  expect listed.stop(scope_of(shop("kiosk")), "closed") fails :unknown_name(_)
+  expect listed.stop(scope_of(shop("market")), "closed") succeeds
 
   var open = Totals(shops([]))
   expect open.remove_name("shop", "kiosk") fails :unknown_name(label) and label == shop("kiosk")
-  expect open.stop(scope(shop("kiosk")), "closed") succeeds
+  expect open.stop(scope_of(shop("kiosk")), "closed") succeeds
 }
 
 test "a list that loses its last shop doesn't become open, even when it's rebuilt" {
@@ -148,20 +126,20 @@ test "a list that loses its last shop doesn't become open, even when it's rebuil
   first.remove_name("shop", "kiosk")
 
   var table = each(first, rebuild_totals(first))
-  expect table.stop(scope(shop(each("kiosk", "market"))), "closed") fails :unknown_name(_)
+  expect table.stop(scope_of(shop(each("kiosk", "market"))), "closed") fails :unknown_name(_)
 
   table.add_path("shop", ["kiosk"])
-  expect paths(table) == ["shop kiosk"]
+  expect listed_paths(table) == ["shop kiosk"]
 }
 
 test "a town that's taken out passes a stop on its old region, like any unknown name" {
-  var table = Totals(towns())
+  var table = Totals(town_ladder())
   table.add("1", seen(["Ely"]))
-  table.stop(scope(region("North")), "closed")
+  table.stop(scope_of(region("North")), "closed")
 
   table.remove_name("town", "York")
   expect_100_after(table, "York", [:unknown_name(town("York")), :unknown_name(town("York"))])
-  expect table.lookup(["Leeds"], now).outcome is :stopped(stop) and stop.level == 1
+  expect stopped(table.lookup(["Leeds"], now)) == (1, "closed")
 }
 
 test "an observation uses just the names in its key, even if no level keeps them" {
@@ -176,14 +154,14 @@ test "an observation uses just the names in its key, even if no level keeps them
 }
 
 test "a name beneath is reported before a stop, and a stop before an entry" {
-  var table = Entries<Text>.new(towns())
-  table.put(scope(region("East")), Entry { value: "post", at: now })
-  table.stop(scope(region("East")), "closed")
+  var table = Entries<Text>.new(town_ladder())
+  table.put(scope_of(region("East")), Entry { value: "post", at: now })
+  table.stop(scope_of(region("East")), "closed")
   expect table.remove_name("region", "East") fails :name_in_use(_, :name_beneath)
 
   table.remove_name("town", "Ely")
   expect table.remove_name("region", "East") fails :name_in_use(_, :stop)
 
-  table.lift_stop(scope(region("East")))
+  table.lift_stop(scope_of(region("East")))
   expect table.remove_name("region", "East") fails :name_in_use(_, :entry)
 }

@@ -2,31 +2,43 @@
 
 import widen { Entries, Hierarchy, Ladder, Level, TierPath, Totals }
 
-fn town(name: Text, region: Text) -> TierPath { TierPath { tier: "town", names: [name, region] } }
-fn region(name: Text) -> TierPath { TierPath { tier: "region", names: [name] } }
-fn places(paths: [List<Text>]) -> Hierarchy { Hierarchy(["town", "region"], paths) }
+fn town_path(name: Text, region: Text) -> TierPath {
+  TierPath { tier: "town", names: [name, region] }
+}
+
+fn region_path(name: Text) -> TierPath { TierPath { tier: "region", names: [name] } }
+fn hierarchy_of(paths: [List<Text>]) -> Hierarchy { Hierarchy(["town", "region"], paths) }
 
 test "a ladder and both kinds of table list the paths that were given and added" {
   levels: List<Level> = [Level { keeps: ["region"] }, Level { keeps: [] }]
-  var ladder = Ladder([places([["Leeds", "North"], ["Ely", "East"]])], levels)
+  var ladder = Ladder([hierarchy_of([["Leeds", "North"], ["Ely", "East"]])], levels)
   var totals = Totals(ladder), entries = Entries<Int>.new(ladder)
-  for path in [region("Wales"), town("Diss", "East"), town("Leeds", "North")] {
+  for path in [region_path("Wales"), town_path("Diss", "East"), town_path("Leeds", "North")] {
     ladder.add_path(path.tier, path.names)
     totals.add_path(path.tier, path.names)
     entries.add_path(path.tier, path.names)
   }
 
-  expect each(ladder, totals.ladder, entries.ladder).hierarchies[0].paths()
-    == [town("Diss", "East"), town("Ely", "East"), town("Leeds", "North"), region("Wales")]
+  expect each(ladder, totals.ladder, entries.ladder).hierarchies[0].paths() == [
+    town_path("Diss", "East"),
+    town_path("Ely", "East"),
+    town_path("Leeds", "North"),
+    region_path("Wales"),
+  ]
 }
 
-test "a hierarchy with no names has no paths" { expect places([]).paths().is_empty() }
+test "a hierarchy with no names has no paths" { expect hierarchy_of([]).paths().is_empty() }
 
 test "paths are sorted by their bytes, in whatever order they were given" {
-  sorted: List<TierPath> = [town("", "b"), town("York", "b"), town("ely", "a"), town("Évry", "a")]
+  sorted: List<TierPath> = [
+    town_path("", "b"),
+    town_path("York", "b"),
+    town_path("ely", "a"),
+    town_path("Évry", "a"),
+  ]
   var given = sorted.map(path => path.names)
   given.swap(each(0..4), each(0..4))
-  expect places(given).paths() == sorted
+  expect hierarchy_of(given).paths() == sorted
 }
 
 test "a name has a path of its own even if the same name has members in another tier" {

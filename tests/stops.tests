@@ -1,41 +1,29 @@
 // A scope has one stop, which stands until it's lifted.
 
-import widen { Entries, Hierarchy, Ladder, Level, Observation, Scope, Totals }
+import widen { Entries, Hierarchy, Ladder, Level, Scope, Total, Totals }
+import ./helpers { found, now, places, region, scope_of, seen, stopped, town, town_ladder }
 
-const now = Moment.epoch()
-
-fn york() -> Scope { Scope([("town", "York")]) }
-fn north() -> Scope { Scope([("region", "North")]) }
-
-fn places() -> Hierarchy {
-  Hierarchy(["town", "region"], [["Leeds", "North"], ["York", "North"], ["Hull", "East"]])
-}
-
-fn towns() -> Ladder {
-  Ladder([places()], [Level { keeps: ["town"] }, Level { keeps: ["region"] }])
-}
+fn york() -> Scope { scope_of(town("York")) }
+fn north() -> Scope { scope_of(region("North")) }
 
 test "a stop with another note is refused until the first is lifted" {
-  var table = Totals(towns())
-  table.add("1", Observation { key: ["York"], value: 100, source: "ann", at: now })
+  var table = Totals(town_ladder())
+  table.add("1", seen(["York"]))
   table.stop(york(), "recall")
   expect table.stop(york(), each("flooded", "Recall")) fails :already_stopped(scope, "recall")
     and scope == york()
 
   expect table.stop(york(), "recall") succeeds
   expect table.stop(north(), "flooded") succeeds
-  expect table.lookup(["York"], now).outcome is :stopped(stop)
-    and (stop.level, stop.note) == (0, "recall")
+  expect stopped(table.lookup(["York"], now)) == (0, "recall")
 
   expect table.lift_stop(york()) == "recall"
-  expect table.lookup(["York"], now).outcome is :found(found)
-    and (found.level, found.value.mean()) == (0, 100)
-
+  expect found(table.lookup(["York"], now)) == (0, Total { count: 1, sum: 100 })
   expect table.stop(york(), "flooded") succeeds
 }
 
 test "a table of fixed entries accepts and refuses the same stops" {
-  var table = Entries<Int>.new(towns())
+  var table = Entries<Int>.new(town_ladder())
   table.stop(york(), "recall")
   expect table.stop(york(), each("flooded", "Recall")) fails :already_stopped(scope, "recall")
     and scope == york()
@@ -47,7 +35,7 @@ test "a table of fixed entries accepts and refuses the same stops" {
 }
 
 test "a ladder alone accepts and refuses the same stops" {
-  var ladder = towns()
+  var ladder = town_ladder()
   ladder.stop(york(), "recall")
   expect ladder.stop(york(), each("flooded", "Recall")) fails :already_stopped(scope, "recall")
     and scope == york()
@@ -67,5 +55,5 @@ test "a second stop is refused in whatever order it gives the scope's parts" {
   expect table.stop(Scope([("town", "York"), ("product", "milk")]), "flooded") fails problem
     and problem == :already_stopped(milk_in_york, "recall")
 
-  expect table.lookup(["milk", "York"], now).outcome is :stopped(stop) and stop.note == "recall"
+  expect stopped(table.lookup(["milk", "York"], now)) == (0, "recall")
 }

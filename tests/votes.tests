@@ -1,16 +1,15 @@
 // Lookups by vote and limits on spread, for towns in the North.
 
-import widen { Entries, Entry, Hierarchy, Ladder, Level, Observation, Poll, Reason, Scope, Total }
-import widen { Totals, Vote }
+import widen { Entries, Entry, Ladder, Level, Poll, Total, Totals, Vote }
 import /src/rebuild { rebuild_totals }
-
-const now = Moment.epoch()
-const day = 24h
+import ./helpers {
+  day, found, lookup_both_ways, now, on_day, places, reasons, region, scope_of, seen, stopped, town,
+}
 
 // The limit is level 0's.
 fn north(max_spread: Int? = none) -> Ladder {
   Ladder(
-    [Hierarchy(["town", "region"], [["Leeds", "North"], ["York", "North"]])],
+    [places()],
     [
       Level { keeps: ["town"], min_sources: 3, max_age: day * 7, max_spread },
       Level { keeps: ["region"], min_sources: 3, max_age: day * 30 },
@@ -19,13 +18,8 @@ fn north(max_spread: Int? = none) -> Ladder {
 }
 
 // The observation's id is its source and its value, as in "ann 100".
-fn report(edit table: Totals, source: Str, value: Int, town: Str = "Leeds", days_old: Int = 0) {
-  table.add("{source} {value}", Observation {
-    key: [town],
-    value,
-    source,
-    at: now - day * days_old,
-  })
+fn report(edit table: Totals, source: Str, value: Int, place: Str = "Leeds", days_old: Int = 0) {
+  table.add("{source} {value}", seen([place], value, source, on_day(-days_old)))
 }
 
 fn reported(ann: Int, bo: Int, cy: Int, max_spread: Int? = none) -> Totals {
@@ -36,30 +30,10 @@ fn reported(ann: Int, bo: Int, cy: Int, max_spread: Int? = none) -> Totals {
   table
 }
 
-fn poll_at(table: Totals, level: Int, town: Str = "Leeds") -> Poll {
-  :found(found) = table.lookup_by_vote([town], now).outcome else panic("nothing was found")
-  expect found.level == level
-  found.value
-}
-
-fn total_at(table: Totals, level: Int) -> Total {
-  :found(found) = table.lookup(["Leeds"], now).outcome else panic("nothing was found")
-  expect found.level == level
-  found.value
-}
-
-// Returns the reasons for the misses, which both kinds of lookup have to share.
-fn reasons(table: Totals, town: Str = "Leeds") -> List<Reason> {
-  misses = table.lookup_by_vote([town], now).misses
-  expect misses == table.lookup([town], now).misses
-  misses.map(miss => miss.reason)
-}
-
-// Returns the level at which both kinds of lookup are stopped.
-fn stopped_at(table: Totals) -> Int? {
-  :stopped(stop) = table.lookup_by_vote(["Leeds"], now).outcome else return none
-  expect table.lookup(["Leeds"], now).outcome == :stopped(stop)
-  stop.level
+fn poll_at(table: Totals, level: Int, place: Str = "Leeds") -> Poll {
+  (answering, poll) = found(table.lookup_by_vote([place], now)) else panic("nothing was found")
+  expect answering == level
+  poll
 }
 
 fn low_median_high(poll: Poll) -> (Int, Int, Int) { (poll.low, poll.median, poll.high) }
@@ -68,7 +42,7 @@ fn vote(source: Str, value: Int, count: Size = 1) -> Vote { Vote { source, value
 test "a wild value spoils the total, and not the median" {
   table = reported(100, 110, 10500)
   expect low_median_high(poll_at(table, 0)) == (100, 110, 10500)
-  expect total_at(table, 0) == Total { count: 3, sum: 10710 }
+  expect found(table.lookup(["Leeds"], now)) == (0, Total { count: 3, sum: 10710 })
 }
 
 test "a source has one vote, however much it reports" {
@@ -97,7 +71,7 @@ test "each level works out the votes from what's fresh there" {
   expect leeds.newest == now - day * 2
 
   york = poll_at(table, 1, "York")
-  expect reasons(table, "York") == [:no_entry]
+  expect reasons(lookup_both_ways(table, ["York"])) == [:no_entry]
   expect york.votes == [vote("ann", 70, 3), vote("bo", 110), vote("cy", 120)]
   expect york.newest == now - day * 2
 }
@@ -118,9 +92,9 @@ test "a level misses for its spread until the wild value is put right" {
   var table = reported(100, 110, 10500, max_spread: 20)
   report(edit table, "di", 104, "York")
   report(edit table, "ed", 120, "York")
-  expect reasons(table) == [:too_much_spread(100, 110, 10500, 20)]
+  expect reasons(lookup_both_ways(table, ["Leeds"])) == [:too_much_spread(100, 110, 10500, 20)]
   expect low_median_high(poll_at(table, 1)) == (104, 110, 120) and poll_at(table, 1).votes.size == 5
-  expect total_at(table, 1) == Total { count: 5, sum: 10934 }
+  expect found(table.lookup(["Leeds"], now)) == (1, Total { count: 5, sum: 10934 })
 
   table.remove("cy 10500")
   report(edit table, "cy", 105)
@@ -129,12 +103,12 @@ test "a level misses for its spread until the wild value is put right" {
 
 fn passes(low: Int, median: Int, high: Int, limit: Int) -> Bool {
   table = reported(low, median, high, limit)
-  if reasons(table).is_empty() {
+  if reasons(lookup_both_ways(table, ["Leeds"])).is_empty() {
     expect low_median_high(poll_at(table, 0)) == (low, median, high)
     return true
   }
 
-  expect reasons(table) == [:too_much_spread(low, median, high, limit)]
+  expect reasons(lookup_both_ways(table, ["Leeds"])) == [:too_much_spread(low, median, high, limit)]
   false
 }
 
@@ -158,23 +132,26 @@ test "the most extreme values and limits are compared exactly" {
 
 test "a stop wins over a miss for spread, and so do too few sources" {
   var table = reported(100, 110, 10500, max_spread: 20)
-  table.stop(Scope([("region", "North")]), "closed")
+  table.stop(scope_of(region("North")), "closed")
   for same in [table, rebuild_totals(table)] {
-    expect stopped_at(same) == 1 and reasons(same) == [:too_much_spread(100, 110, 10500, 20)]
+    expect stopped(lookup_both_ways(same, ["Leeds"])) == (1, "closed")
+    expect reasons(lookup_both_ways(same, ["Leeds"])) == [:too_much_spread(100, 110, 10500, 20)]
   }
 
-  table.stop(Scope([("town", "Leeds")]), "flooded")
-  expect stopped_at(table) == 0 and reasons(table).is_empty()
+  table.stop(scope_of(town("Leeds")), "flooded")
+  expect stopped(lookup_both_ways(table, ["Leeds"])) == (0, "flooded")
+  expect reasons(lookup_both_ways(table, ["Leeds"])).is_empty()
 
-  table.lift_stop(Scope([("town", "Leeds")]))
+  table.lift_stop(scope_of(town("Leeds")))
   table.remove("bo 110")
-  expect reasons(table) == [:too_few_sources(2, 3)]
+  expect reasons(lookup_both_ways(table, ["Leeds"])) == [:too_few_sources(2, 3)]
 }
 
 test "a level can pass its limit while a wild value spoils its mean" {
   var table = reported(100, 100, 100, max_spread: 0)
   report(edit table, "di", 10100)
-  expect poll_at(table, 0).median == 100 and total_at(table, 0).mean() == 2600
+  expect poll_at(table, 0).median == 100
+  expect found(table.lookup(["Leeds"], now)) is some((0, total)) and total.mean() == 2600
 }
 
 test "a ladder with a negative limit is refused" { expect north(-1) fails :negative_max_spread }
@@ -182,9 +159,8 @@ test "a ladder with a negative limit is refused" { expect north(-1) fails :negat
 test "a limit never makes a fixed entry miss" {
   var table = Entries<Int>.new(north(0))
   entry = Entry { value: 100, at: now, sources: Set.of([Text("ann"), "bo", "cy"]) }
-  table.put(Scope([("town", "Leeds")]), entry)
-  expect table.lookup(["Leeds"], now).outcome is :found(found)
-    and (found.level, found.value) == (0, 100)
+  table.put(scope_of(town("Leeds")), entry)
+  expect found(table.lookup(["Leeds"], now)) == (0, 100)
 }
 
 test "a bad minority can't move the median past what the others reported" (
@@ -197,7 +173,7 @@ test "a bad minority can't move the median past what the others reported" (
   for n, value in values { report(edit table, "good {n}", value) }
   for n, (pick, value) in lies {
     source = "bad {Int(pick) % (values.size - 1)}"
-    table.add("{n}", Observation { key: ["Leeds"], value, source, at: now })
+    table.add("{n}", seen(["Leeds"], value, source))
   }
 
   median = poll_at(table, 0).median
