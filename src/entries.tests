@@ -1,5 +1,4 @@
-import ./answer { Stop }
-import /tests/helpers { day, found, grocery_ladder, on_day, reasons }
+import /tests/helpers { dairy_in_north, day, found, grocery_ladder, milk_in_leeds, on_day, reasons }
 
 fn prices() -> Entries<Int> {
   Entries.new(grocery_ladder([
@@ -8,9 +7,6 @@ fn prices() -> Entries<Int> {
     Level { keeps: [] },
   ]))
 }
-
-fn milk_in_leeds() -> Scope { Scope([("product", "milk"), ("town", "Leeds")]) }
-fn dairy_in_north() -> Scope { Scope([("category", "dairy"), ("region", "North")]) }
 
 fn entry(value: Int, on: Int, sources: [Text]) -> Entry<Int> {
   Entry { value, at: on_day(on), sources: Set.of(sources) }
@@ -92,41 +88,4 @@ test "a bad key or scope is refused" {
   expect table.lookup(["milk"], on_day(0)) fails :wrong_key_size(_)
   expect table.put(Scope([("town", "Leeds")]), entry(1, 0, [])) fails :unreachable(_)
   expect table == stocked()
-}
-
-test "a stop ends the search, though its own level and a later one would qualify" {
-  var table = stocked()
-  table.stop(dairy_in_north(), "recalled")
-  answer = table.lookup(["brie", "York"], on_day(each(-1, 10, 100_000)))
-  expect answer.outcome == :stopped(Stop { level: 1, scope: dairy_in_north(), note: "recalled" })
-  expect reasons(answer) == [:no_entry]
-}
-
-test "a stop leaves alone the searches that don't reach it" {
-  var table = stocked()
-  table.stop(dairy_in_north(), "recalled")
-  expect found(table.lookup(["milk", "Leeds"], on_day(10))) == (0, 95)
-  expect found(table.lookup(["milk", "Ely"], on_day(10))) == (2, 200)
-}
-
-test "lifting a stop brings back the entry beneath it" {
-  var table = stocked()
-  table.stop(dairy_in_north(), "recalled")
-  expect table.lift_stop(dairy_in_north()) == "recalled"
-  expect table.lift_stop(dairy_in_north()) is none
-  expect table == stocked()
-}
-
-test "a stop that could never be reached is refused" {
-  var table = stocked()
-  expect table.stop(Scope([("category", "diary"), ("region", "North")]), "") fails :unknown_name(_)
-  expect table.stop(Scope([("category", "dairy")]), "") fails :unreachable(_)
-}
-
-test "an unknown name passes over a stop on the group that it would be in" {
-  var table = stocked()
-  table.stop(dairy_in_north(), "recalled")
-  answer = table.lookup(["milk", "leeds"], on_day(10))
-  expect found(answer) == (2, 200)
-  expect answer.misses[1].reason is :unknown_name(label) and label.name == "leeds"
 }

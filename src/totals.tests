@@ -1,6 +1,5 @@
-import ./answer { Stop }
 import ./scope { Label }
-import /tests/helpers { day, found, grocery_ladder, on_day, places, reasons, seen }
+import /tests/helpers { day, found, grocery_ladder, on_day, reasons, seen }
 
 fn prices() -> Totals {
   Totals.new(grocery_ladder([
@@ -90,33 +89,6 @@ test "a name can be observed once it's added" {
   table.add_path("town", ["Hull", "North"])
   table.add("5", seen(["milk", "Hull"], 10, "di", on_day(5)))
   expect found(table.lookup(["milk", "Hull"], on_day(5))) == (1, Total { count: 4, sum: 500 })
-}
-
-test "a stop holds against any evidence, until it's lifted" {
-  var table = stocked()
-  scope = Scope([("product", "milk"), ("town", "Leeds")])
-  table.stop(scope, "not sold")
-  table.add("5", seen(["milk", "Leeds"], 10, "di", on_day(5)))
-  expect table.lookup(["milk", "Leeds"], on_day(5)).outcome
-    == :stopped(Stop { level: 0, scope, note: "not sold" })
-
-  expect found(table.lookup(["milk", "York"], on_day(5))) == (1, Total { count: 4, sum: 500 })
-
-  table.lift_stop(scope)
-  expect found(table.lookup(["milk", "Leeds"], on_day(5))) == (0, Total { count: 3, sum: 200 })
-}
-
-test "a misspelled key passes a stop, and its miss says that the name is unknown" {
-  var table = Totals.new(Ladder([places()], [Level { keeps: ["region"] }, Level { keeps: [] }]))
-  table.add_path("region", ["Wales"])
-  table.add_path("town", ["Diss", "East"])
-  table.add("1", seen(["Ely"]))
-  table.stop(Scope([("region", "North")]), "closed")
-  expect table.lookup(["Leeds"], on_day(0)).outcome is :stopped(stop) and stop.level == 0
-
-  answer = table.lookup(["leeds"], on_day(0))
-  expect found(answer) == (1, Total { count: 1, sum: 100 })
-  expect reasons(answer) == [:unknown_name(Label { tier: "town", name: "leeds" })]
 }
 
 test "removing an observation restores the earlier answer, and frees its id" {

@@ -19,6 +19,9 @@ pub fn places() -> Hierarchy {
 // The key is a product and then a town.
 pub fn grocery_ladder(levels: [Level]) -> Ladder { Ladder([products(), places()], levels) }
 
+pub fn milk_in_leeds() -> Scope { Scope([("product", "milk"), ("town", "Leeds")]) }
+pub fn dairy_in_north() -> Scope { Scope([("category", "dairy"), ("region", "North")]) }
+
 // The key is just a town.
 pub fn town_ladder() -> Ladder {
   Ladder([places()], [Level { keeps: ["town"] }, Level { keeps: ["region"] }, Level { keeps: [] }])

@@ -1,10 +1,79 @@
-// A scope has one stop, which stands until it's lifted.
+// Stops, on a ladder and in both kinds of table.
 
-import widen { Entries, Hierarchy, Ladder, Level, Scope, Total, Totals }
-import ./helpers { found, now, places, region, scope_of, seen, stopped, town, town_ladder }
+import widen { Entries, Entry, Hierarchy, Ladder, Level, Scope, Stop, Total, Totals }
+import ./helpers {
+  dairy_in_north, day, found, grocery_ladder, lookup_both_ways, milk_in_leeds, now, on_day, places,
+  reasons, region, scope_of, seen, stopped, town, town_ladder,
+}
 
 fn york() -> Scope { scope_of(town("York")) }
 fn north() -> Scope { scope_of(region("North")) }
+
+fn fixed_prices() -> Entries<Int> {
+  var table = Entries<Int>.new(grocery_ladder([
+    Level { keeps: ["product", "town"] },
+    Level { keeps: ["category", "region"], max_age: day * 30 },
+    Level { keeps: [] },
+  ]))
+
+  table.put(milk_in_leeds(), Entry { value: 95, at: now })
+  table.put(dairy_in_north(), Entry { value: 150, at: now })
+  table.put(Scope([]), Entry { value: 200, at: now })
+  table
+}
+
+// What a stop does to a search.
+
+test "a stop ends the search, though its own level and a later one would qualify" {
+  var table = fixed_prices()
+  table.stop(dairy_in_north(), "recalled")
+  answer = table.lookup(["brie", "York"], on_day(each(-1, 10, 100_000)))
+  expect answer.outcome == :stopped(Stop { level: 1, scope: dairy_in_north(), note: "recalled" })
+  expect reasons(answer) == [:no_entry]
+}
+
+test "a stop leaves alone the searches that don't reach it" {
+  var table = fixed_prices()
+  table.stop(dairy_in_north(), "recalled")
+  expect found(table.lookup(["milk", "Leeds"], now)) == (0, 95)
+  expect found(table.lookup(["milk", "Ely"], now)) == (2, 200)
+}
+
+test "lifting a stop brings back the entry beneath it" {
+  var table = fixed_prices()
+  table.stop(dairy_in_north(), "recalled")
+  expect table.lift_stop(dairy_in_north()) == "recalled"
+  expect table.lift_stop(dairy_in_north()) is none
+  expect table == fixed_prices()
+}
+
+test "a stop holds against any evidence, until it's lifted" {
+  var table = Totals(grocery_ladder([
+    Level { keeps: ["product", "town"], min_sources: 2 },
+    Level { keeps: ["category", "region"], min_sources: 2 },
+  ]))
+
+  table.add("1", seen(["milk", "Leeds"], 90, "ann"))
+  table.add("2", seen(["milk", "Leeds"], 100, "bo"))
+  table.add("3", seen(["brie", "York"], 300, "ann"))
+  table.stop(milk_in_leeds(), "not sold")
+  table.add("4", seen(["milk", "Leeds"], 10, "di"))
+  expect lookup_both_ways(table, ["milk", "Leeds"]).outcome
+    == :stopped(Stop { level: 0, scope: milk_in_leeds(), note: "not sold" })
+
+  expect found(table.lookup(["milk", "York"], now)) == (1, Total { count: 4, sum: 500 })
+
+  table.lift_stop(milk_in_leeds())
+  expect found(table.lookup(["milk", "Leeds"], now)) == (0, Total { count: 3, sum: 200 })
+}
+
+// Which stops are accepted. A scope has just one, which stands until it's lifted.
+
+test "a stop that could never be reached is refused" {
+  var table = fixed_prices()
+  expect table.stop(Scope([("category", "diary"), ("region", "North")]), "") fails :unknown_name(_)
+  expect table.stop(Scope([("category", "dairy")]), "") fails :unreachable(_)
+}
 
 test "a stop with another note is refused until the first is lifted" {
   var table = Totals(town_ladder())
@@ -56,4 +125,40 @@ test "a second stop is refused in whatever order it gives the scope's parts" {
     and problem == :already_stopped(milk_in_york, "recall")
 
   expect stopped(table.lookup(["milk", "York"], now)) == (0, "recall")
+}
+
+// A key with an unknown name is beneath no group, so it passes that group's stop.
+
+test "an unknown name passes over a stop on the group that it would be in" {
+  var table = fixed_prices()
+  table.stop(dairy_in_north(), "recalled")
+  answer = table.lookup(["milk", "leeds"], now)
+  expect found(answer) == (2, 200)
+  expect answer.misses[1].reason is :unknown_name(label) and label.name == "leeds"
+}
+
+test "a misspelled key passes a stop, and its miss says that the name is unknown" {
+  var table = Totals(Ladder([places()], [Level { keeps: ["region"] }, Level { keeps: [] }]))
+  table.add_path("region", ["Wales"])
+  table.add_path("town", ["Diss", "East"])
+  table.add("1", seen(["Ely"]))
+  table.stop(north(), "closed")
+  expect table.lookup(["Leeds"], now).outcome is :stopped(stop) and stop.level == 0
+
+  answer = table.lookup(["leeds"], now)
+  expect found(answer) == (1, Total { count: 1, sum: 100 })
+  expect reasons(answer) == [:unknown_name(town("leeds"))]
+}
+
+test "a town that's taken out passes a stop on its old region, like any unknown name" {
+  var table = Totals(town_ladder())
+  table.add("1", seen(["Ely"]))
+  table.stop(north(), "closed")
+
+  table.remove_name("town", "York")
+  answer = lookup_both_ways(table, ["York"])
+  expect reasons(answer) == [:unknown_name(town("York")), :unknown_name(town("York"))]
+  expect found(answer) == (2, Total { count: 1, sum: 100 })
+  expect found(table.lookup_by_vote(["York"], now)) is some((2, poll)) and poll.median == 100
+  expect stopped(table.lookup(["Leeds"], now)) == (1, "closed")
 }

@@ -4,7 +4,7 @@ import widen { Entries, Entry, Hierarchy, Ladder, Level, Reason, Total, Totals }
 import /src/rebuild { rebuild_totals }
 import ./helpers {
   found, listed_paths, lookup_both_ways, now, on_day, places, reasons, region, scope_of, seen, shop,
-  stopped, town, town_ladder,
+  town, town_ladder,
 }
 
 fn shops(names: [Text]) -> Ladder {
@@ -130,16 +130,6 @@ test "a list that loses its last shop doesn't become open, even when it's rebuil
 
   table.add_path("shop", ["kiosk"])
   expect listed_paths(table) == ["shop kiosk"]
-}
-
-test "a town that's taken out passes a stop on its old region, like any unknown name" {
-  var table = Totals(town_ladder())
-  table.add("1", seen(["Ely"]))
-  table.stop(scope_of(region("North")), "closed")
-
-  table.remove_name("town", "York")
-  expect_100_after(table, "York", [:unknown_name(town("York")), :unknown_name(town("York"))])
-  expect stopped(table.lookup(["Leeds"], now)) == (1, "closed")
 }
 
 test "an observation uses just the names in its key, even if no level keeps them" {
