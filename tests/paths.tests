@@ -1,6 +1,7 @@
 // A program can list a hierarchy's paths as they stand now.
 
 import widen { Entries, Hierarchy, Ladder, Level, TierPath, Totals }
+import ./helpers { now, seen, town_ladder }
 
 fn town_path(name: Text, region: Text) -> TierPath {
   TierPath { tier: "town", names: [name, region] }
@@ -25,6 +26,18 @@ test "a ladder and both kinds of table list the paths that were given and added"
     town_path("Leeds", "North"),
     region_path("Wales"),
   ]
+}
+
+test "a path that's added to one table doesn't reach another on the same ladder" {
+  ladder = town_ladder()
+  var first = Totals(ladder), second = Totals(ladder)
+  first.add_path("town", ["Diss", "East"])
+  expect first.add("1", seen(["Diss"])) succeeds
+  expect second.add("1", seen(["Diss"])) fails :unknown_name(_)
+
+  second.add_path("town", ["Diss", "East"])
+  second.add("1", seen(["Diss"]))
+  expect second.lookup(["Ely"], now) == first.lookup(["Ely"], now)
 }
 
 test "a hierarchy with no names has no paths" { expect hierarchy_of([]).paths().is_empty() }

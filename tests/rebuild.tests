@@ -1,69 +1,52 @@
 // A program saves or rebuilds a table from what it can read of it.
 
-import widen { Entries, Entry, Hierarchy, Ladder, Level, Observation, Scope, Totals }
-import /src/rebuild { rebuild_totals }
+import widen { Entries, Entry, Ladder, Level, Total, Totals }
+import /src/rebuild { rebuild_entries, rebuild_totals }
+import ./helpers { found, now, places, region, scope_of, seen, stopped, town_ladder }
 
-fn ladder_with_hull_in(region: Text) -> Ladder {
-  places = Hierarchy(["town", "region"], [["Hull", region], ["York", "North"], ["Ely", "East"]])
-  Ladder([places], [Level { keeps: ["region"] }])
-}
-
-test "a name is moved to another group by building a new table" {
-  now = Moment.epoch()
-  var before = Totals(ladder_with_hull_in("North"))
-  before.add("1", Observation { key: ["Hull"], value: 5, source: "ann", at: now })
-  before.stop(Scope([("region", "North")]), "closed")
-
-  var after = Totals(ladder_with_hull_in("East"))
-  for id, observation in before.observations { after.add(id, observation) }
-  for scope, note in before.ladder.stops { after.stop(scope, note) }
-
-  expect after.lookup(["Ely"], now).outcome is :found(found) and found.value.sum == 5
-  expect after.lookup(["York"], now).outcome is :stopped(stop) and stop.note == "closed"
-}
-
-test "fixed entries can be copied to a new table" {
-  now = Moment.epoch()
-  var before = Entries<Text>.new(ladder_with_hull_in("North"))
-  before.put(Scope([("region", "East")]), Entry { value: "flat", at: now })
-
-  var after = Entries<Text>.new(ladder_with_hull_in("East"))
-  for scope, entry in before.entries { after.put(scope, entry) }
-  expect after.lookup(["Hull"], now).outcome is :found(found) and found.value == "flat"
-}
-
-test "a saved table is rebuilt with the paths that the program kept" {
-  now = Moment.epoch()
-  var before = Totals(ladder_with_hull_in("North"))
-  before.add_path("town", ["Diss", "East"])
-  observation = Observation { key: ["Diss"], value: 5, source: "ann", at: now }
-  before.add("1", observation)
-
-  var after = Totals(ladder_with_hull_in("North"))
-  expect after.add("1", observation) fails :unknown_name(_)
-
-  after.add_path("town", ["Diss", "East"])
-  for id, each in before.observations { after.add(id, each) }
-  expect after.lookup(["Ely"], now) == before.lookup(["Ely"], now)
+fn by_region() -> Ladder {
+  Ladder([places()], [Level { keeps: ["region"] }, Level { keeps: [] }])
 }
 
 test "a rebuilt table has the names that were added, and a stop on a region with no towns" {
-  now = Moment.epoch()
-  places = Hierarchy(["town", "region"], [["Leeds", "North"], ["Ely", "East"]])
-  var before = Totals(Ladder([places], [Level { keeps: ["region"] }, Level { keeps: [] }]))
+  var before = Totals(by_region())
   before.add_path("region", ["Wales"])
   before.add_path("town", ["Diss", "East"])
   before.add_path("town", ["Leeds", "North"])
-  before.add("1", Observation { key: ["Diss"], value: 100, source: "ann", at: now })
-  before.stop(Scope([("region", "Wales")]), "closed")
+  before.add("1", seen(["Diss"]))
+  before.stop(scope_of(region("Wales")), "closed")
 
   var after = rebuild_totals(before)
-  expect after.lookup(["Ely"], now).outcome is :found(found)
-    and found.level == 0
-    and found.value.sum == 100
+  expect found(after.lookup(["Ely"], now)) == (0, Total { count: 1, sum: 100 })
+  expect after.lookup(["Ely"], now) == before.lookup(["Ely"], now)
 
   after.add_path("town", ["Bala", "Wales"])
-  expect after.lookup(["Bala"], now).outcome is :stopped(stop) and stop.level == 0
+  expect stopped(after.lookup(["Bala"], now)) == (0, "closed")
   expect after.ladder.hierarchies[0].paths().map(path => path.names[0])
-    == ["Bala", "Diss", "Ely", "Leeds"]
+    == ["Bala", "Diss", "Ely", "Leeds", "York"]
+}
+
+test "a table of fixed entries is rebuilt in the same way" {
+  var before = Entries<Int>.new(by_region())
+  before.add_path("town", ["Hull", "East"])
+  before.put(scope_of(region("East")), Entry { value: 5, at: now })
+  expect found(rebuild_entries(before).lookup(["Hull"], now)) == (0, 5)
+}
+
+test "what's read from one table can be put in another that has other names and levels" {
+  var totals = Totals(by_region()), entries = Entries<Text>.new(by_region())
+  totals.add("1", seen(["Ely"]))
+  totals.stop(scope_of(region("North")), "closed")
+  entries.put(scope_of(region("East")), Entry { value: "flat", at: now })
+
+  var ladder = town_ladder()
+  ladder.add_path("town", ["Hull", "East"])
+  var other_totals = Totals(ladder), other_entries = Entries<Text>.new(ladder)
+  for id, observation in totals.observations { other_totals.add(id, observation) }
+  for scope, note in totals.ladder.stops { other_totals.stop(scope, note) }
+  for scope, entry in entries.entries { other_entries.put(scope, entry) }
+
+  expect found(other_totals.lookup(["Hull"], now)) == (1, Total { count: 1, sum: 100 })
+  expect stopped(other_totals.lookup(["York"], now)) == (1, "closed")
+  expect found(other_entries.lookup(["Hull"], now)) == (1, "flat")
 }

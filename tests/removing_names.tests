@@ -4,7 +4,7 @@ import widen { Entries, Entry, Hierarchy, Ladder, Level, Reason, Total, Totals }
 import /src/rebuild { rebuild_totals }
 import ./helpers {
   found, listed_paths, lookup_both_ways, now, on_day, places, reasons, region, scope_of, seen, shop,
-  town, town_ladder,
+  stopped, town, town_ladder,
 }
 
 fn shops(names: [Text]) -> Ladder {
@@ -57,6 +57,20 @@ test "a town that's taken out can be added to another region" {
   table.remove_name("town", "Hull")
   table.add_path("town", ["Hull", "North"])
   expect_100_after(table, "Hull", [:no_entry])
+}
+
+test "a town that's moved counts in its new region, and leaves the old one's stop behind" {
+  var table = Totals(town_ladder())
+  table.add_path("town", ["Hull", "North"])
+  table.add("1", seen(["Hull"]))
+  table.stop(scope_of(region("North")), "closed")
+
+  observation = table.remove("1") else panic("it was added")
+  table.remove_name("town", "Hull")
+  table.add_path("town", ["Hull", "East"])
+  table.add("1", observation)
+  expect_100_after(table, "Ely", [:no_entry])
+  expect stopped(table.lookup(["York"], now)) == (1, "closed")
 }
 
 test "a stop keeps a town in, and then an observation does, even one that's dated later" {
