@@ -53,6 +53,10 @@ pub fn lookup_both_ways(table: Totals, key: [Text], at: Moment = now) -> Answer<
 
 pub fn reasons<V>(answer: Answer<V>) -> List<Reason> { answer.misses.map(miss => miss.reason) }
 
+pub fn reason_texts<V>(answer: Answer<V>) -> List<Text> {
+  answer.misses.map(miss => "{miss.reason}")
+}
+
 // Returns the level and the value that were found.
 pub fn found<V: Copy>(answer: Answer<V>) -> (Int, V)? {
   if answer.outcome is :found(hit) { (hit.level, hit.value) } else { none }

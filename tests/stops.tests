@@ -67,6 +67,41 @@ test "a stop holds against any evidence, until it's lifted" {
   expect found(table.lookup(["milk", "Leeds"], now)) == (0, Total { count: 3, sum: 200 })
 }
 
+test "a stop on everything ends every search that gets that far, even with an empty note" {
+  everything = Scope([])
+  var table = Totals(Ladder([places()], [Level { keeps: ["town"] }, Level { keeps: [] }]))
+  table.add("1", seen(["York"]))
+  table.stop(everything, "")
+  expect table.stop(everything, "closed") fails problem
+    and "{problem}" == `everything is already stopped for ""`
+
+  expect found(lookup_both_ways(table, ["York"])) == (0, Total { count: 1, sum: 100 })
+  expect stopped(lookup_both_ways(table, [each("Leeds", "Paris")])) == (1, "")
+  expect reasons(lookup_both_ways(table, ["Paris"])) == [:unknown_name(town("Paris"))]
+
+  expect table.lift_stop(everything) == ""
+  expect table.lift_stop(everything) is none
+  expect found(lookup_both_ways(table, ["Leeds"])) == (1, Total { count: 1, sum: 100 })
+}
+
+test "a table starts with its ladder's stops, and shares no later change with it" {
+  var ladder = Ladder([places()], [Level { keeps: ["town"] }, Level { keeps: ["region"] }])
+  ladder.stop(york(), "recall")
+  var first = Totals(ladder)
+  second = Totals(ladder)
+  entries = Entries<Int>.new(ladder)
+  first.lift_stop(york())
+  ladder.stop(scope_of(town("Leeds")), "flooded")
+
+  expect reasons(lookup_both_ways(first, ["York"])) == [:no_entry, :no_entry]
+  expect stopped(lookup_both_ways(second, ["York"])) == (0, "recall")
+  expect stopped(entries.lookup(["York"], now)) == (0, "recall")
+  expect reasons(lookup_both_ways(second, ["Leeds"])) == [:no_entry, :no_entry]
+  expect reasons(entries.lookup(["Leeds"], now)) == [:no_entry, :no_entry]
+  expect ladder.stops.get(york()) == "recall"
+  expect ladder.stops.get(scope_of(town("Leeds"))) == "flooded"
+}
+
 // Which stops are accepted. A scope has just one, which stands until it's lifted.
 
 test "a stop that could never be reached is refused" {

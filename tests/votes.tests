@@ -3,7 +3,8 @@
 import widen { Entries, Entry, Ladder, Level, Poll, Total, Totals, Vote }
 import /src/rebuild { rebuild_totals }
 import ./helpers {
-  day, found, lookup_both_ways, now, on_day, places, reasons, region, scope_of, seen, stopped, town,
+  day, found, lookup_both_ways, now, on_day, places, reason_texts, reasons, region, scope_of, seen,
+  stopped, town,
 }
 
 // The limit is level 0's.
@@ -57,6 +58,19 @@ test "a source has one vote, however much it reports" {
   expect low_median_high(poll) == (104, 104, 104)
 }
 
+test "sources and ids that differ only in case are different" {
+  var table = Totals(Ladder([places()], [Level { keeps: ["town"], min_sources: 2 }]))
+  table.add("r1", seen(["York"], 100, "ann"))
+  table.add("R1", seen(["York"], 120, "Ann"))
+  expect found(lookup_both_ways(table, ["York"])) is some((0, total))
+    and (total.count, total.mean()) == (2, 110)
+
+  expect poll_at(table, 0, "York").median == 100
+
+  table.remove("R1")
+  expect reason_texts(lookup_both_ways(table, ["York"])) == ["1 source, and needs 2"]
+}
+
 test "each level works out the votes from what's fresh there" {
   var table = Totals(north())
   report(edit table, "ann", 100, days_old: 2)
@@ -99,6 +113,28 @@ test "a level misses for its spread until the wild value is put right" {
   table.remove("cy 10500")
   report(edit table, "cy", 105)
   expect low_median_high(poll_at(table, 0)) == (100, 105, 110)
+}
+
+test "a wider level that comes first can miss for its sources and then its spread" {
+  var table = Totals(
+    Ladder(
+      [places()],
+      [Level { keeps: ["region"], min_sources: 3, max_spread: 10 }, Level { keeps: ["town"] }],
+    )
+  )
+
+  report(edit table, "ann", 100, "York")
+  report(edit table, "ann", 104, "York")
+  report(edit table, "bo", 200)
+  before = lookup_both_ways(table, ["York"])
+  expect reason_texts(before) == ["2 sources, and needs 3"]
+  expect found(before) is some((1, total)) and total.mean() == 102
+  expect poll_at(table, 1, "York").median == 100
+
+  report(edit table, "cy", 204)
+  after = lookup_both_ways(table, ["York"])
+  expect reason_texts(after) == ["spread from 100 to 204, which is over 10% of the median 200"]
+  expect found(after) == found(before) and poll_at(table, 1, "York").median == 100
 }
 
 fn passes(low: Int, median: Int, high: Int, limit: Int) -> Bool {
