@@ -16,7 +16,7 @@ pub type Entries<V: Owned + Copy> {
   pub readonly ladder: Ladder,
   pub readonly entries: Map<Scope, Entry<V>>,
 }
-  claim every scope, _ in @entries { @ladder.can_hold(scope) }
+  claim every scope, _ in @entries { @ladder.accepts_in_key_order(scope) }
   claim every pub method {
     if fails { identical(self, old self) }
   }
@@ -80,7 +80,7 @@ pub fn Entries.remove_name(edit self, tier: Str, name: Str) fails Problem {
 
   claim never panics
   claim succeeds
-    == ((old @ladder).can_lose(named)
+    == ((old @ladder).accepts_removal(named)
       and every scope, _ in @entries { not scope.labels.has(named) })
   claim if succeeds { @ladder.is_without(old @ladder, named) }
   claim identical(@entries, old @entries) and identical(@ladder.stops, old @ladder.stops)

@@ -39,7 +39,7 @@ pub type Ladder {
   claim is_sensible(@hierarchies, @levels)
   claim @kept.size == @levels.size
     and every at, level in @levels { are_positions_of(@hierarchies, @kept[at], level.keeps) }
-  claim every scope, _ in @stops { @can_hold(scope) }
+  claim every scope, _ in @stops { @accepts_in_key_order(scope) }
   claim every pub method except [lift_stop] { @has_stops_of(old self) }
 
 // A key at one level. It has no scope there if the level keeps a part whose name is unknown.
@@ -88,7 +88,7 @@ pub fn Ladder.add_path(edit self, tier: Str, path: [Text]) fails Problem {
 // looks for uses of its own, before it calls `remove_name`.
 internal fn Ladder.check_removal(self, label: Label) -> Position fails Problem {
   claim never panics
-  claim succeeds == @can_lose(label)
+  claim succeeds == @accepts_removal(label)
   claim if succeeds { is_at(@hierarchies, result, label.tier) }
   claim if succeeds {
     every key: List<Text> {
@@ -105,7 +105,7 @@ internal fn Ladder.check_removal(self, label: Label) -> Position fails Problem {
 }
 
 internal fn Ladder.remove_name(edit self, position: Position, label: Label) {
-  proved require @can_lose(label) and is_at(@hierarchies, position, label.tier)
+  proved require @accepts_removal(label) and is_at(@hierarchies, position, label.tier)
   claim never panics
   claim @is_without(old self, label)
   claim every key: List<Text> {
@@ -114,7 +114,8 @@ internal fn Ladder.remove_name(edit self, position: Position, label: Label) {
 
   // No stop or entry can name it now, even if it was the last in its list. Others are as they were.
   claim every scope: Scope {
-    @can_hold(scope) == ((old self).can_hold(scope) and not scope.labels.has(label))
+    @accepts_in_key_order(scope)
+      == ((old self).accepts_in_key_order(scope) and not scope.labels.has(label))
   }
 
   proof a_tier_has_one_position(@hierarchies)
@@ -179,11 +180,11 @@ internal fn Ladder.widen(self, key: [Text], level: Size) -> Widened {
 
 // Returns the key's scope at every level. One that several levels share is listed once.
 internal fn Ladder.scopes_of(self, key: [Text]) -> List<Scope> fails Problem {
-  claim succeeds == (key.size == @hierarchies.size and @places(key))
+  claim succeeds == (key.size == @hierarchies.size and @widens_at_every_level(key))
   claim if succeeds {
-    @places(key)
+    @widens_at_every_level(key)
       and result.all_distinct(scope => scope)
-      and every scope: Scope { result.has(scope) == @covers(scope, key) }
+      and every scope: Scope { result.has(scope) == @is_scope_of(scope, key) }
   }
 
   @check_key(key)
@@ -210,12 +211,14 @@ internal fn Ladder.resolve(self, scope: Scope) -> Scope fails Problem {
   // It's the scope of just the keys beneath the given one, at just the levels that keep its tiers.
   claim if succeeds {
     every key: List<Text> {
-      every level in 0..@levels.size { @widens_to(key, level, result) == @meets(key, level, scope) }
+      every level in 0..@levels.size {
+        @widens_to(key, level, result) == @widens_to_in_any_order(key, level, scope)
+      }
     }
   }
 
   proof a_tier_has_one_position(@hierarchies)
-  proof a_level_can_keep(self, scope)
+  proof kept_tiers_are_of_different_parts(self, scope)
   positions = positions_of(@hierarchies, scope.labels.map(label => label.tier))
   proof kept_by_a_level(self, scope, positions)
   if not @kept.has(positions) { fail :unreachable(scope) }
@@ -256,7 +259,7 @@ fn position_of(hierarchies: [Hierarchy], tier: Str) -> Position fails Problem {
 // The result is in the order of the key's parts, however the tiers were listed.
 fn positions_of(hierarchies: [Hierarchy], tiers: [Text]) -> List<Position> fails Problem {
   proved require names_each_tier_once(hierarchies)
-  claim succeeds == can_keep(hierarchies, tiers)
+  claim succeeds == are_of_different_parts(hierarchies, tiers)
   claim if succeeds { are_positions_of(hierarchies, result, tiers) }
 
   var positions = List<Position>()
@@ -305,7 +308,7 @@ spec fn are_positions_of(hierarchies: [Hierarchy], positions: [Position], tiers:
 }
 
 // Whether each of these tiers exists, and no two are of the same part of the key.
-spec fn can_keep(hierarchies: [Hierarchy], tiers: [Text]) -> Bool {
+spec fn are_of_different_parts(hierarchies: [Hierarchy], tiers: [Text]) -> Bool {
   every j, tier in tiers {
     any hierarchy in hierarchies {
       hierarchy.tiers.has(tier) and every i in 0..j { not hierarchy.tiers.has(tiers[i]) }
@@ -315,7 +318,7 @@ spec fn can_keep(hierarchies: [Hierarchy], tiers: [Text]) -> Bool {
 
 spec fn is_sensible(hierarchies: [Hierarchy], levels: [Level]) -> Bool {
   levels.size > 0 and names_each_tier_once(hierarchies) and every level in levels {
-    can_keep(hierarchies, level.keeps)
+    are_of_different_parts(hierarchies, level.keeps)
       and (level.max_age is not some(age) or age >= 0s)
       and (level.max_spread is not some(limit) or limit >= 0)
   }
@@ -340,7 +343,7 @@ internal spec fn Ladder.is_with_path(self, before: Ladder, tier: Str, path: [Tex
 }
 
 // Whether a name is listed at its tier, and has no name beneath it, and no stop names it.
-internal spec fn Ladder.can_lose(self, label: Label) -> Bool {
+internal spec fn Ladder.accepts_removal(self, label: Label) -> Bool {
   (any position: Position {
     is_at(@hierarchies, position, label.tier)
       and @hierarchies[position.part].is_leaf(position.depth, label.name)
@@ -422,7 +425,12 @@ internal spec fn Ladder.is_beneath(self, key: [Text], scope: Scope) -> Bool {
 }
 
 // Whether a key is in a scope at a level, whatever the order of the scope's labels.
-internal spec fn Ladder.meets(self, key: [Text], level: Int, scope: Scope) -> Bool {
+internal spec fn Ladder.widens_to_in_any_order(
+  self,
+  key: [Text],
+  level: Int,
+  scope: Scope,
+) -> Bool {
   @levels.get(level) is some(declared) and declared.keeps_just(scope) and @is_beneath(key, scope)
 }
 
@@ -444,7 +452,7 @@ internal spec fn Ladder.accepts_stop(self, given: Scope, note: Str) -> Bool {
 }
 
 // Whether a scope is one that's accepted, in the form in which its stop or its entry is kept.
-internal spec fn Ladder.can_hold(self, scope: Scope) -> Bool {
+internal spec fn Ladder.accepts_in_key_order(self, scope: Scope) -> Bool {
   @accepts_scope(scope) and @is_in_key_order(scope)
 }
 
@@ -502,12 +510,12 @@ spec fn Ladder.lacks(self, key: [Text], part: Size) -> Bool {
 }
 
 // Whether this is the key's scope at any level.
-internal spec fn Ladder.covers(self, scope: Scope, key: [Text]) -> Bool {
+internal spec fn Ladder.is_scope_of(self, scope: Scope, key: [Text]) -> Bool {
   any level in 0..@levels.size { @widens_to(key, level, scope) }
 }
 
 // Whether the key has a scope at every level.
-internal spec fn Ladder.places(self, key: [Text]) -> Bool {
+internal spec fn Ladder.widens_at_every_level(self, key: [Text]) -> Bool {
   every level in 0..@levels.size {
     any scope: Scope { @widens_to(key, level, scope) }
   }
@@ -516,8 +524,9 @@ internal spec fn Ladder.places(self, key: [Text]) -> Bool {
 // Whether every key that had a scope at each level before still has just those scopes.
 internal spec fn Ladder.extends(self, before: Ladder) -> Bool {
   every key: List<Text> {
-    if before.places(key) {
-      @places(key) and every scope: Scope { @covers(scope, key) == before.covers(scope, key) }
+    if before.widens_at_every_level(key) {
+      @widens_at_every_level(key)
+        and every scope: Scope { @is_scope_of(scope, key) == before.is_scope_of(scope, key) }
     }
   }
 }

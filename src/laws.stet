@@ -26,7 +26,7 @@ pub fn remove_restores(
   claim succeeds
     == (not table.observations.has(id)
       and observation.key.size == key.size == table.ladder.hierarchies.size
-      and table.ladder.places(observation.key))
+      and table.ladder.widens_at_every_level(observation.key))
 
   var with_it = copy table, without_it = copy table
   with_it.add(id, observation)
@@ -138,7 +138,7 @@ pub fn put_entry(
     == ((old table).ladder.accepts_scope(scope) and key.size == old table.ladder.hierarchies.size)
   claim if succeeds {
     every at, level in table.ladder.levels {
-      if table.ladder.meets(key, at, scope)
+      if table.ladder.widens_to_in_any_order(key, at, scope)
           and entry.sources.size >= level.min_sources
           and entry.at <= now
           and (level.max_age is not some(limit) or now - entry.at <= limit) {
@@ -283,7 +283,7 @@ spec fn is_stopped_by<V: Owned>(
   note: Str,
 ) -> Bool {
   every level in 0..ladder.levels.size {
-    if ladder.meets(key, level, scope) {
+    if ladder.widens_to_in_any_order(key, level, scope) {
       answer.misses.size < level
         or (answer.misses.size == level and answer.outcome is :stopped(stop) and stop.note == note)
     }

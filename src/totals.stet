@@ -25,7 +25,8 @@ pub type Totals {
   // An observation counts once in each of its key's scopes, of which it has one at every level,
   // and nothing else counts.
   claim every _, observation in @observations {
-    observation.key.size == @ladder.hierarchies.size and @ladder.places(observation.key)
+    observation.key.size == @ladder.hierarchies.size
+      and @ladder.widens_at_every_level(observation.key)
   }
   claim every scope: Scope {
     every measure: Measure {
@@ -52,7 +53,7 @@ pub fn Totals.add(edit self, id: Str, take observation: Observation) fails Probl
   claim succeeds
     == (not (old @observations).has(id)
       and (old observation).key.size == @ladder.hierarchies.size
-      and @ladder.places((old observation).key))
+      and @ladder.widens_at_every_level((old observation).key))
   claim identical(@ladder, old @ladder)
   claim if succeeds {
     every other: Text {
@@ -157,7 +158,7 @@ pub fn Totals.remove_name(edit self, tier: Str, name: Str) fails Problem {
 
   claim never panics
   claim succeeds
-    == ((old @ladder).can_lose(named)
+    == ((old @ladder).accepts_removal(named)
       and every _, each in @observations { not (old @ladder).is_in_key(named, each.key) })
   claim if succeeds { @ladder.is_without(old @ladder, named) }
   claim identical(@observations, old @observations) and identical(@ladder.stops, old @ladder.stops)
@@ -343,7 +344,7 @@ spec fn Totals.is_right_by_vote(self, answer: Answer<Poll>, key: [Text], now: Mo
 spec fn Totals.has_fresh_observation(self, found: Found<Total>, now: Moment) -> Bool {
   level = @ladder.levels.get(found.level) else return false
   any _, observation in @observations {
-    @ladder.covers(found.scope, observation.key)
+    @ladder.is_scope_of(found.scope, observation.key)
       and observation.at <= now
       and (level.max_age is not some(limit) or now - observation.at <= limit)
   }
@@ -359,7 +360,7 @@ spec fn Totals.rests_on_its_sources(self, found: Found<Total>) -> Bool {
 
 spec fn Totals.has_other_source(self, scope: Scope, source: Str) -> Bool {
   any _, observation in @observations {
-    @ladder.covers(scope, observation.key) and observation.source != source
+    @ladder.is_scope_of(scope, observation.key) and observation.source != source
   }
 }
 
@@ -381,7 +382,7 @@ spec fn Totals.outvotes(self, bad: Set<Text>, found: Found<Poll>, now: Moment) -
   level = @ladder.levels.get(found.level) else return false
   window = Window { now, max_age: level.max_age }
   others = @observations.values().filter(
-    each => @ladder.covers(found.scope, each.key)
+    each => @ladder.is_scope_of(found.scope, each.key)
       and window.has(each.at)
       and not bad.has(each.source)
   )
@@ -396,7 +397,7 @@ spec fn observed(
   scope: Scope,
   measure: Measure,
 ) -> Int {
-  observations.values().sum(each => if ladder.covers(scope, each.key) {
+  observations.values().sum(each => if ladder.is_scope_of(scope, each.key) {
     measure.of(Reading { at: each.at, source: each.source, value: each.value })
   } else {
     0

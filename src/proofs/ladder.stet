@@ -34,7 +34,7 @@ internal proof fn refuses_an_unknown_name(
 internal proof fn met_in_any_form(ladder: Ladder, given: Scope, key: [Text]) {
   claim every level in 0..ladder.levels.size {
     every scope: Scope {
-      if ladder.meets(key, level, given) and ladder.is_form_of(scope, given) {
+      if ladder.widens_to_in_any_order(key, level, given) and ladder.is_form_of(scope, given) {
         ladder.widens_to(key, level, scope) and every other: Scope {
           if ladder.widens_to(key, level, other) { other == scope }
         }
@@ -77,7 +77,7 @@ internal proof fn equal_ladders_agree(a: Ladder, b: Ladder) {
 
 internal proof fn equal_ladders_accept(a: Ladder, b: Ladder) {
   require a == b
-  claim every key: List<Text> { a.places(key) == b.places(key) }
+  claim every key: List<Text> { a.widens_at_every_level(key) == b.widens_at_every_level(key) }
   claim every scope: Scope { a.accepts_scope(scope) == b.accepts_scope(scope) }
   claim every tier: Text {
     every path: List<Text> { a.accepts_path(tier, path) == b.accepts_path(tier, path) }
@@ -96,7 +96,7 @@ internal proof fn equal_ladders_accept_stop(a: Ladder, b: Ladder, scope: Scope, 
 
 internal proof fn equal_ladders_accept_removal(a: Ladder, b: Ladder, label: Label) {
   require a == b
-  claim a.can_lose(label) == b.can_lose(label)
+  claim a.accepts_removal(label) == b.accepts_removal(label)
   claim every key: List<Text> { a.is_in_key(label, key) == b.is_in_key(label, key) }
 
   prove every part in 0..a.hierarchies.size {
@@ -210,7 +210,7 @@ internal proof fn declared_alike(a: Ladder, b: Ladder) {
 
 // A scope that's read from one ladder is accepted by another like it, and kept just as it is.
 internal proof fn held_as_given(a: Ladder, b: Ladder, scope: Scope) {
-  require a.hierarchies == b.hierarchies, a.levels == b.levels, a.can_hold(scope)
+  require a.hierarchies == b.hierarchies, a.levels == b.levels, a.accepts_in_key_order(scope)
   claim b.accepts_scope(scope)
   claim every other: Scope { b.is_form_of(other, scope) == (other == scope) }
 
@@ -223,7 +223,7 @@ proof fn met_in_its_form(ladder: Ladder, given: Scope, scope: Scope) {
   require ladder.is_form_of(scope, given), given.labels.all_distinct(label => label.tier)
   claim every key: List<Text> {
     every level in 0..ladder.levels.size {
-      ladder.widens_to(key, level, scope) == ladder.meets(key, level, given)
+      ladder.widens_to(key, level, scope) == ladder.widens_to_in_any_order(key, level, given)
     }
   } by {
     widens_as_declared(ladder, key, level, scope)
@@ -243,10 +243,10 @@ proof fn has_one_form(ladder: Ladder, given: Scope, scope: Scope) {
   }
 }
 
-proof fn a_level_can_keep(ladder: Ladder, scope: Scope) {
+proof fn kept_tiers_are_of_different_parts(ladder: Ladder, scope: Scope) {
   spec tiers = scope.labels.map(label => label.tier)
   claim every at, level in ladder.levels {
-    if level.keeps_just(scope) { can_keep(ladder.hierarchies, tiers) }
+    if level.keeps_just(scope) { are_of_different_parts(ladder.hierarchies, tiers) }
   } by {
     prove are_positions_of(ladder.hierarchies, ladder.kept[at], tiers)
   }
@@ -255,7 +255,7 @@ proof fn a_level_can_keep(ladder: Ladder, scope: Scope) {
 proof fn kept_by_a_level(ladder: Ladder, scope: Scope, positions: [Position]) {
   spec tiers = scope.labels.map(label => label.tier)
 
-  require can_keep(ladder.hierarchies, tiers),
+  require are_of_different_parts(ladder.hierarchies, tiers),
     are_positions_of(ladder.hierarchies, positions, tiers)
 
   claim scope.labels.all_distinct(label => label.tier)

@@ -256,7 +256,7 @@ proof fn each_source_is_counted(
 
   window = Window { now, max_age: level.max_age }
   fresh = table.observations.values()
-    .filter(each => table.ladder.covers(scope, each.key) and window.has(each.at))
+    .filter(each => table.ladder.is_scope_of(scope, each.key) and window.has(each.at))
   prove fresh.size == table.measure(scope, :count(window))
   sources = table.sources_in(scope, window)
   reporters = fresh.map(each => each.source)

@@ -33,7 +33,7 @@ spec fn a_good_vote(votes: [Vote], bad: Set<Text>) -> Vote {
 proof fn a_vote_was_reported(table: Totals, scope: Scope, window: Window, vote: Vote) {
   require table.is_vote(vote, scope, window)
   claim any each in table.observations.values() {
-    table.ladder.covers(scope, each.key)
+    table.ladder.is_scope_of(scope, each.key)
       and window.has(each.at)
       and each.source == vote.source
       and each.value == vote.value
@@ -137,7 +137,7 @@ proof fn lists_each_source(
   }
 
   if table.observations.values()
-        .first_where(each => table.ladder.covers(scope, each.key) and window.has(each.at))
+        .first_where(each => table.ladder.is_scope_of(scope, each.key) and window.has(each.at))
       is some(fresh) {
     prove table.measure(scope, :count_from(fresh.source, window)) > 0
   }
