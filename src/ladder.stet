@@ -277,19 +277,33 @@ fn positions_of(hierarchies: [Hierarchy], tiers: [Text]) -> List<Position> fails
   positions
 }
 
-// The claims are written in terms of these definitions, which are never compiled.
+// The claims are written in terms of these definitions, which are never compiled. They're in
+// five groups: tiers and levels, keys, scopes, calls and changes.
 
-// Whether the tier at a position has this name.
-spec fn is_at(hierarchies: [Hierarchy], position: Position, tier: Str) -> Bool {
-  position.part < hierarchies.size
-    and position.depth < hierarchies[position.part].tiers.size
-    and hierarchies[position.part].tiers[position.depth] == tier
+// 1. Tiers and levels: what makes a ladder.
+
+// Whether a ladder can be made from these.
+spec fn is_sensible(hierarchies: [Hierarchy], levels: [Level]) -> Bool {
+  levels.size > 0 and names_each_tier_once(hierarchies) and every level in levels {
+    are_of_different_parts(hierarchies, level.keeps)
+      and (level.max_age is not some(age) or age >= 0s)
+      and (level.max_spread is not some(limit) or limit >= 0)
+  }
 }
 
 spec fn names_each_tier_once(hierarchies: [Hierarchy]) -> Bool {
   every j in 0..hierarchies.size {
     every i in 0..j {
       every tier in hierarchies[i].tiers { not hierarchies[j].tiers.has(tier) }
+    }
+  }
+}
+
+// Whether each of these tiers exists, and no two are of the same part of the key.
+spec fn are_of_different_parts(hierarchies: [Hierarchy], tiers: [Text]) -> Bool {
+  every j, tier in tiers {
+    any hierarchy in hierarchies {
+      hierarchy.tiers.has(tier) and every i in 0..j { not hierarchy.tiers.has(tiers[i]) }
     }
   }
 }
@@ -307,47 +321,57 @@ spec fn are_positions_of(hierarchies: [Hierarchy], positions: [Position], tiers:
     }
 }
 
-// Whether each of these tiers exists, and no two are of the same part of the key.
-spec fn are_of_different_parts(hierarchies: [Hierarchy], tiers: [Text]) -> Bool {
-  every j, tier in tiers {
-    any hierarchy in hierarchies {
-      hierarchy.tiers.has(tier) and every i in 0..j { not hierarchy.tiers.has(tiers[i]) }
-    }
+// Whether the tier at a position has this name.
+spec fn is_at(hierarchies: [Hierarchy], position: Position, tier: Str) -> Bool {
+  position.part < hierarchies.size
+    and position.depth < hierarchies[position.part].tiers.size
+    and hierarchies[position.part].tiers[position.depth] == tier
+}
+
+// 2. Keys: which scopes a key widens to.
+
+// Whether this is the key's scope at a level. `widens_as_declared` says the same without `kept`.
+internal spec fn Ladder.widens_to(self, key: [Text], level: Int, scope: Scope) -> Bool {
+  @kept.get(level) is some(positions)
+    and scope.labels.size == positions.size
+    and every i in 0..positions.size { @is_label(key, positions[i], scope.labels[i]) }
+}
+
+// The same, for a scope as a caller gives it, with its labels in any order.
+internal spec fn Ladder.widens_to_in_any_order(
+  self,
+  key: [Text],
+  level: Int,
+  scope: Scope,
+) -> Bool {
+  @levels.get(level) is some(declared) and declared.keeps_just(scope) and @is_beneath(key, scope)
+}
+
+// Whether this is the key's scope at some level.
+internal spec fn Ladder.is_scope_of(self, scope: Scope, key: [Text]) -> Bool {
+  any level in 0..@levels.size { @widens_to(key, level, scope) }
+}
+
+// Whether the key has a scope at every level.
+internal spec fn Ladder.widens_at_every_level(self, key: [Text]) -> Bool {
+  every level in 0..@levels.size {
+    any scope: Scope { @widens_to(key, level, scope) }
   }
 }
 
-spec fn is_sensible(hierarchies: [Hierarchy], levels: [Level]) -> Bool {
-  levels.size > 0 and names_each_tier_once(hierarchies) and every level in levels {
-    are_of_different_parts(hierarchies, level.keeps)
-      and (level.max_age is not some(age) or age >= 0s)
-      and (level.max_spread is not some(limit) or limit >= 0)
+// Whether this is the first of the key's names that a level needs and its hierarchy lacks.
+internal spec fn Ladder.first_lacks(self, key: [Text], level: Int, label: Label) -> Bool {
+  positions = @kept.get(level) else return false
+  any at, position in positions {
+    @lacks(key, position.part)
+      and label.tier == @hierarchies[position.part].tiers[0]
+      and label.name == key[position.part]
+      and every i in 0..at { not @lacks(key, positions[i].part) }
   }
 }
 
-internal spec fn Ladder.accepts_path(self, tier: Str, path: [Text]) -> Bool {
-  any hierarchy in @hierarchies { hierarchy.accepts(tier, path) }
-}
-
-// Whether this is an earlier ladder with a path added to one hierarchy, and no other change.
-internal spec fn Ladder.is_with_path(self, before: Ladder, tier: Str, path: [Text]) -> Bool {
-  @levels == before.levels
-    and identical(@stops, before.stops)
-    and @hierarchies.size == before.hierarchies.size
-    and every part, was in before.hierarchies {
-      if was.tiers.has(tier) {
-        @hierarchies[part].is_with_path(was, path)
-      } else {
-        identical(@hierarchies[part], was)
-      }
-    }
-}
-
-// Whether a name is listed at its tier, and has no name beneath it, and no stop names it.
-internal spec fn Ladder.accepts_removal(self, label: Label) -> Bool {
-  (any position: Position {
-    is_at(@hierarchies, position, label.tier)
-      and @hierarchies[position.part].is_leaf(position.depth, label.name)
-  }) and every scope, _ in @stops { not scope.labels.has(label) }
+spec fn Ladder.lacks(self, key: [Text], part: Size) -> Bool {
+  part < @hierarchies.size and part < key.size and not @hierarchies[part].has_name(0, key[part])
 }
 
 // Whether a name is one of a key's own, and not just a group that the key is in.
@@ -357,30 +381,54 @@ internal spec fn Ladder.is_in_key(self, label: Label, key: [Text]) -> Bool {
   }
 }
 
-// Whether this is an earlier ladder with a name taken out of one hierarchy, and no other change.
-internal spec fn Ladder.is_without(self, before: Ladder, label: Label) -> Bool {
-  @levels == before.levels
-    and @kept == before.kept
-    and identical(@stops, before.stops)
-    and @hierarchies.size == before.hierarchies.size
-    and every part, was in before.hierarchies {
-      if was.tiers.find(label.tier) is some(depth) {
-        @hierarchies[part].is_without(was, depth, label.name)
-      } else {
-        identical(@hierarchies[part], was)
-      }
+// Whether the key is in each group that a scope names.
+internal spec fn Ladder.is_beneath(self, key: [Text], scope: Scope) -> Bool {
+  every label in scope.labels {
+    any position: Position { @is_label(key, position, label) }
+  }
+}
+
+// Whether a label is the key's own name, or its group, at a position.
+spec fn Ladder.is_label(self, key: [Text], position: Position, label: Label) -> Bool {
+  @hierarchies.get(position.part) is some(hierarchy)
+    and key.get(position.part) is some(name)
+    and hierarchy.tiers.get(position.depth) is some(tier)
+    and tier == label.tier
+    and hierarchy.is_under(name, position.depth, label.name)
+}
+
+// 3. Scopes: a caller gives their labels in any order, and they're kept in the key's.
+
+// Whether a scope has one label for each tier that the level names, and no others.
+internal spec fn Level.keeps_just(self, scope: Scope) -> Bool {
+  scope.labels.all_distinct(label => label.tier)
+    and (every label in scope.labels { @keeps.has(label.tier) })
+    and every tier in @keeps {
+      any label in scope.labels { label.tier == tier }
     }
 }
 
-// Whether every stop of an earlier ladder still stands, with its note.
-internal spec fn Ladder.has_stops_of(self, before: Ladder) -> Bool {
-  every scope, note in before.stops { @stops.get(scope) == note }
+spec fn Ladder.is_in_key_order(self, scope: Scope) -> Bool {
+  every j in 0..scope.labels.size {
+    every i in 0..j {
+      every first: Position {
+        every second: Position {
+          if is_at(@hierarchies, first, scope.labels[i].tier)
+              and is_at(@hierarchies, second, scope.labels[j].tier) {
+            first.part < second.part
+          }
+        }
+      }
+    }
+  }
 }
 
-// Whether this is an earlier ladder with a scope's stop set or lifted, and no other change.
-internal spec fn Ladder.is_with_stop(self, before: Ladder, scope: Scope, note: Text?) -> Bool {
-  identical(self, Ladder { ..before, stops: @stops })
-    and before.changes_only(before.stops, @stops, scope, note)
+// Whether a scope has the same labels as one that was given, in the order of the key's parts.
+internal spec fn Ladder.is_form_of(self, scope: Scope, given: Scope) -> Bool {
+  @is_in_key_order(scope)
+    and scope.labels.all_distinct(label => label.tier)
+    and (every label in scope.labels { given.labels.has(label) })
+    and every label in given.labels { scope.labels.has(label) }
 }
 
 // Whether a map has this value, or nothing if it's none, for a scope that a caller gave.
@@ -408,33 +456,22 @@ internal spec fn Ladder.changes_only<T: Owned>(
   }
 }
 
-// Whether a scope has one label for each tier that the level names, and no others.
-internal spec fn Level.keeps_just(self, scope: Scope) -> Bool {
-  scope.labels.all_distinct(label => label.tier)
-    and (every label in scope.labels { @keeps.has(label.tier) })
-    and every tier in @keeps {
-      any label in scope.labels { label.tier == tier }
-    }
+// 4. Calls: which of them are accepted.
+
+internal spec fn Ladder.accepts_path(self, tier: Str, path: [Text]) -> Bool {
+  any hierarchy in @hierarchies { hierarchy.accepts(tier, path) }
 }
 
-// Whether the key is in each group that a scope names.
-internal spec fn Ladder.is_beneath(self, key: [Text], scope: Scope) -> Bool {
-  every label in scope.labels {
-    any position: Position { @is_label(key, position, label) }
-  }
+// Whether a name is listed at its tier, and has no name beneath it, and no stop names it. A table
+// also asks that none of its own data uses the name.
+internal spec fn Ladder.accepts_removal(self, label: Label) -> Bool {
+  (any position: Position {
+    is_at(@hierarchies, position, label.tier)
+      and @hierarchies[position.part].is_leaf(position.depth, label.name)
+  }) and every scope, _ in @stops { not scope.labels.has(label) }
 }
 
-// Whether a key is in a scope at a level, whatever the order of the scope's labels.
-internal spec fn Ladder.widens_to_in_any_order(
-  self,
-  key: [Text],
-  level: Int,
-  scope: Scope,
-) -> Bool {
-  @levels.get(level) is some(declared) and declared.keeps_just(scope) and @is_beneath(key, scope)
-}
-
-// Whether some level keeps just a scope's tiers, and each of its names is known.
+// Whether a caller may give this scope: some level keeps just its tiers, and its names are known.
 internal spec fn Ladder.accepts_scope(self, scope: Scope) -> Bool {
   (any level in @levels { level.keeps_just(scope) }) and every label in scope.labels {
     any position: Position {
@@ -444,6 +481,11 @@ internal spec fn Ladder.accepts_scope(self, scope: Scope) -> Bool {
   }
 }
 
+// Whether a scope is one that's accepted, in the form in which its stop or its entry is kept.
+internal spec fn Ladder.accepts_in_key_order(self, scope: Scope) -> Bool {
+  @accepts_scope(scope) and @is_in_key_order(scope)
+}
+
 // Whether a scope is accepted, and no stop with another note stands there.
 internal spec fn Ladder.accepts_stop(self, given: Scope, note: Str) -> Bool {
   @accepts_scope(given) and every scope, standing in @stops {
@@ -451,74 +493,46 @@ internal spec fn Ladder.accepts_stop(self, given: Scope, note: Str) -> Bool {
   }
 }
 
-// Whether a scope is one that's accepted, in the form in which its stop or its entry is kept.
-internal spec fn Ladder.accepts_in_key_order(self, scope: Scope) -> Bool {
-  @accepts_scope(scope) and @is_in_key_order(scope)
-}
+// 5. Changes: what each call makes of a ladder, and what it leaves alone.
 
-// Whether a scope has the same labels as one that was given, in the order of the key's parts.
-internal spec fn Ladder.is_form_of(self, scope: Scope, given: Scope) -> Bool {
-  @is_in_key_order(scope)
-    and scope.labels.all_distinct(label => label.tier)
-    and (every label in scope.labels { given.labels.has(label) })
-    and every label in given.labels { scope.labels.has(label) }
-}
-
-spec fn Ladder.is_in_key_order(self, scope: Scope) -> Bool {
-  every j in 0..scope.labels.size {
-    every i in 0..j {
-      every first: Position {
-        every second: Position {
-          if is_at(@hierarchies, first, scope.labels[i].tier)
-              and is_at(@hierarchies, second, scope.labels[j].tier) {
-            first.part < second.part
-          }
-        }
+// Whether this is an earlier ladder with a path added to one hierarchy, and no other change.
+internal spec fn Ladder.is_with_path(self, before: Ladder, tier: Str, path: [Text]) -> Bool {
+  @levels == before.levels
+    and identical(@stops, before.stops)
+    and @hierarchies.size == before.hierarchies.size
+    and every part, was in before.hierarchies {
+      if was.tiers.has(tier) {
+        @hierarchies[part].is_with_path(was, path)
+      } else {
+        identical(@hierarchies[part], was)
       }
     }
-  }
 }
 
-// Whether this is the key's scope at a level. `widens_as_declared` says the same without `kept`.
-internal spec fn Ladder.widens_to(self, key: [Text], level: Int, scope: Scope) -> Bool {
-  @kept.get(level) is some(positions)
-    and scope.labels.size == positions.size
-    and every i in 0..positions.size { @is_label(key, positions[i], scope.labels[i]) }
+// Whether this is an earlier ladder with a name taken out of one hierarchy, and no other change.
+internal spec fn Ladder.is_without(self, before: Ladder, label: Label) -> Bool {
+  @levels == before.levels
+    and @kept == before.kept
+    and identical(@stops, before.stops)
+    and @hierarchies.size == before.hierarchies.size
+    and every part, was in before.hierarchies {
+      if was.tiers.find(label.tier) is some(depth) {
+        @hierarchies[part].is_without(was, depth, label.name)
+      } else {
+        identical(@hierarchies[part], was)
+      }
+    }
 }
 
-spec fn Ladder.is_label(self, key: [Text], position: Position, label: Label) -> Bool {
-  @hierarchies.get(position.part) is some(hierarchy)
-    and key.get(position.part) is some(name)
-    and hierarchy.tiers.get(position.depth) is some(tier)
-    and tier == label.tier
-    and hierarchy.is_under(name, position.depth, label.name)
+// Whether this is an earlier ladder with a scope's stop set or lifted, and no other change.
+internal spec fn Ladder.is_with_stop(self, before: Ladder, scope: Scope, note: Text?) -> Bool {
+  identical(self, Ladder { ..before, stops: @stops })
+    and before.changes_only(before.stops, @stops, scope, note)
 }
 
-// Whether this is the first of the key's names that a level needs and its hierarchy lacks.
-internal spec fn Ladder.first_lacks(self, key: [Text], level: Int, label: Label) -> Bool {
-  positions = @kept.get(level) else return false
-  any at, position in positions {
-    @lacks(key, position.part)
-      and label.tier == @hierarchies[position.part].tiers[0]
-      and label.name == key[position.part]
-      and every i in 0..at { not @lacks(key, positions[i].part) }
-  }
-}
-
-spec fn Ladder.lacks(self, key: [Text], part: Size) -> Bool {
-  part < @hierarchies.size and part < key.size and not @hierarchies[part].has_name(0, key[part])
-}
-
-// Whether this is the key's scope at any level.
-internal spec fn Ladder.is_scope_of(self, scope: Scope, key: [Text]) -> Bool {
-  any level in 0..@levels.size { @widens_to(key, level, scope) }
-}
-
-// Whether the key has a scope at every level.
-internal spec fn Ladder.widens_at_every_level(self, key: [Text]) -> Bool {
-  every level in 0..@levels.size {
-    any scope: Scope { @widens_to(key, level, scope) }
-  }
+// Whether every stop of an earlier ladder still stands, with its note.
+internal spec fn Ladder.has_stops_of(self, before: Ladder) -> Bool {
+  every scope, note in before.stops { @stops.get(scope) == note }
 }
 
 // Whether every key that had a scope at each level before still has just those scopes.
@@ -531,11 +545,6 @@ internal spec fn Ladder.extends(self, before: Ladder) -> Bool {
   }
 }
 
-// Whether a key's search tries the same levels, scopes and stops on another ladder.
-internal spec fn Ladder.searches_like(self, other: Ladder, key: [Text]) -> Bool {
-  @levels == other.levels and @stops == other.stops and @widens_like(other, key)
-}
-
 // Whether a key has the same scope at each level on another ladder, or lacks the same name there.
 internal spec fn Ladder.widens_like(self, other: Ladder, key: [Text]) -> Bool {
   every level: Int {
@@ -546,4 +555,9 @@ internal spec fn Ladder.widens_like(self, other: Ladder, key: [Text]) -> Bool {
         @first_lacks(key, level, label) == other.first_lacks(key, level, label)
       }
   }
+}
+
+// Whether a key's search tries the same levels, scopes and stops on another ladder.
+internal spec fn Ladder.searches_like(self, other: Ladder, key: [Text]) -> Bool {
+  @levels == other.levels and @stops == other.stops and @widens_like(other, key)
 }
