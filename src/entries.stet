@@ -76,6 +76,7 @@ pub fn Entries.add_path(edit self, tier: Str, path: [Text]) fails Problem {
 // Takes a name out of a tier. It's refused while the name has a name beneath it, or a stop or an
 // entry names it. This looks through the whole table.
 pub fn Entries.remove_name(edit self, tier: Str, name: Str) fails Problem {
+  // This is `label` again, since the claims can't use the code's locals, nor the code theirs.
   spec named = Label { tier, name }
 
   claim never panics
@@ -91,7 +92,7 @@ pub fn Entries.remove_name(edit self, tier: Str, name: Str) fails Problem {
   label = Label { tier, name }
   position = @ladder.check_removal(label)
   if @entries.any((scope, _) => scope.labels.has(label)) { fail :name_in_use(label, :entry) }
-  @ladder.remove_name(position, label)
+  @ladder.remove_name(position, name)
 }
 
 // Ends every search that reaches this scope. An entry that's there is kept, but isn't used.

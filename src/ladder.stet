@@ -104,8 +104,13 @@ internal fn Ladder.check_removal(self, label: Label) -> Position fails Problem {
   position
 }
 
-internal fn Ladder.remove_name(edit self, position: Position, label: Label) {
-  proved require @accepts_removal(label) and is_at(@hierarchies, position, label.tier)
+// Takes the position that `check_removal` returned for the name.
+internal fn Ladder.remove_name(edit self, position: Position, name: Str) {
+  spec label = Label { tier: (old @hierarchies)[position.part].tiers[position.depth], name }
+
+  proved require position.part < @hierarchies.size
+    and position.depth < @hierarchies[position.part].tiers.size
+  proved require @accepts_removal(label)
   claim never panics
   claim @is_without(old self, label)
   claim every key: List<Text> {
@@ -119,7 +124,7 @@ internal fn Ladder.remove_name(edit self, position: Position, label: Label) {
   }
 
   proof a_tier_has_one_position(@hierarchies)
-  @hierarchies[position.part].remove_name(position.depth, label.name)
+  @hierarchies[position.part].remove_name(position.depth, name)
 }
 
 // Ends every search that reaches this scope, whatever evidence is there. A stop never expires.

@@ -154,6 +154,7 @@ pub fn Totals.add_path(edit self, tier: Str, path: [Text]) fails Problem {
 // Takes a name out of a tier. It's refused while the name has a name beneath it, or a stop names
 // it, or it's in the key of an observation of any date. This looks through the whole table.
 pub fn Totals.remove_name(edit self, tier: Str, name: Str) fails Problem {
+  // This is `label` again, since the claims can't use the code's locals, nor the code theirs.
   spec named = Label { tier, name }
 
   claim never panics
@@ -175,7 +176,7 @@ pub fn Totals.remove_name(edit self, tier: Str, name: Str) fails Problem {
   }
 
   spec before = @ladder
-  @ladder.remove_name(position, label)
+  @ladder.remove_name(position, name)
   proof observed_alike(@observations, @ladder, before)
 }
 
