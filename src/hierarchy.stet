@@ -218,7 +218,7 @@ fn Hierarchy.check_path(self, start: Size, path: [Text]) fails Problem {
 fn Hierarchy.store_path(edit self, start: Size, path: [Text]) {
   proved require @fits(start, path) and not @is_open
   claim never panics
-  claim @only_adds(old self, path)
+  claim @gains_only_path(old self, path)
 
   for at, name in path {
     invariant @ancestors.size == @tiers.size
@@ -407,11 +407,11 @@ spec fn agree(tiers: [Text], paths: [List<Text>]) -> Bool {
 
 // Whether this is what `add_path` should make of an earlier hierarchy.
 internal spec fn Hierarchy.is_with_path(self, before: Hierarchy, path: [Text]) -> Bool {
-  if before.is_open { identical(self, before) } else { @only_adds(before, path) }
+  if before.is_open { identical(self, before) } else { @gains_only_path(before, path) }
 }
 
 // Whether this is an earlier hierarchy with a path added, and no other change.
-spec fn Hierarchy.only_adds(self, before: Hierarchy, path: [Text]) -> Bool {
+spec fn Hierarchy.gains_only_path(self, before: Hierarchy, path: [Text]) -> Bool {
   start = @tiers.size - path.size
   @tiers == before.tiers
     and @is_open == before.is_open

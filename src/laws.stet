@@ -31,8 +31,7 @@ pub fn remove_restores(
   var with_it = copy table, without_it = copy table
   with_it.add(id, observation)
   for change in between {
-    // The two tables never differ in more than that observation.
-    invariant only_adds(with_it, without_it, id)
+    invariant differ_only_in_observation(with_it, without_it, id)
 
     apply_to_both(edit with_it, edit without_it, id, change)
   }
@@ -81,7 +80,7 @@ pub fn other_keys_keep_their_entries(
 }
 
 // A stop that was accepted is met by every key beneath it, until it's lifted.
-pub fn stop_totals(
+pub fn a_stop_is_met_in_totals(
   edit table: Totals,
   scope: Scope,
   note: Text,
@@ -107,7 +106,8 @@ pub fn stop_totals(
   answer
 }
 
-pub fn stop_entries(
+// The same in a table of fixed entries, just after the stop is put.
+pub fn a_stop_is_met_in_entries(
   edit table: Entries<Text>,
   scope: Scope,
   note: Text,
@@ -127,7 +127,7 @@ pub fn stop_entries(
 
 // An entry that was accepted is met by every key beneath it. At each level that it's good enough
 // for, the search has already ended, or finds a stop, or finds its value.
-pub fn put_entry(
+pub fn an_entry_is_met(
   edit table: Entries<Text>,
   scope: Scope,
   entry: Entry<Text>,
@@ -223,8 +223,8 @@ inline fn apply(edit table: Totals, change: Change) {
 // An add under the id itself is skipped, since only the second table would accept it. So is taking
 // out a name that's in that observation's key, while it's there.
 fn apply_to_both(edit a: Totals, edit b: Totals, id: Str, change: Change) {
-  proved require only_adds(a, b, id)
-  claim only_adds(a, b, id)
+  proved require differ_only_in_observation(a, b, id)
+  claim differ_only_in_observation(a, b, id)
 
   if change is :add(other, _) and other == id { return }
   if change is :remove_name(label) and a.observations.get(id) is some(extra) {
@@ -235,7 +235,7 @@ fn apply_to_both(edit a: Totals, edit b: Totals, id: Str, change: Change) {
   spec b_before = b.ladder
   apply(edit a, change)
   apply(edit b, change)
-  prove only_adds(a, b, id) by {
+  prove differ_only_in_observation(a, b, id) by {
     equal_ladders_accept(a_before, b_before)
     match change {
       :add(_, _) | :remove(_) | :remove_where(_) => {}
@@ -291,7 +291,7 @@ spec fn is_stopped_by<V: Owned>(
 }
 
 // Whether two tables are the same, but for an observation with this id that the first may have.
-spec fn only_adds(a: Totals, b: Totals, id: Str) -> Bool {
+spec fn differ_only_in_observation(a: Totals, b: Totals, id: Str) -> Bool {
   a.ladder == b.ladder and not b.observations.has(id) and every other: Text {
     other == id or a.observations.get(other) == b.observations.get(other)
   }
