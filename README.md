@@ -1,7 +1,8 @@
 # widen
-A Stet package that finds a value for a compound key by generalizing or dropping its parts, in an order that you declare, until there's enough evidence. There may be no price for yogurt in York, and yet a good one for dairy in the North. The answer has the value, its level, and why each earlier level failed.
+This Stet package finds a value for a compound key by widening the key, in an order that you declare, until there's enough evidence. There may be no price for yogurt in York, and yet a good one for dairy in the North. The answer gives the value, its level, and why each earlier level failed.
 
-Add it to a program with `stet add PATH/TO/THIS/FOLDER local/widen`.
+## A first lookup
+Run `stet add PATH/TO/THIS/FOLDER local/widen` in your project, save this as src/main.stet, and run `stet run src/main.stet`.
 
 ```stet
 import local/widen { Hierarchy, Ladder, Level, Observation, Totals }
@@ -32,44 +33,37 @@ fn main() {
 level 0 (product yogurt, town York): 1 source, and needs 2
 level 1 (category dairy, region North): 110p
 ```
-demo/main.stet goes on to stops and removal.
 
-## The pieces
-- A **Hierarchy** lists the tiers of one part of the key, narrowest first, and paths through them. A name has one parent, so two towns need different names. It knows just the names in those paths, and any that `add_path` adds, until they're taken out. The exception is an *open* hierarchy, which is made with one tier and no paths, as in `Hierarchy(["shop"])`. That accepts any name, and always will, so `add_path` leaves it as it is. `is_open` tells you which kind you have, and `Hierarchy(["shop"], can_be_open: false)` starts a list with no names yet.
+- A **Hierarchy** lists the tiers of one part of the key, narrowest first, and paths through them. It knows just the names in those paths, unless it's [open](#names). A name has one parent, so two towns need different names.
 - A **Level** names the tiers that it keeps, and drops the other parts. It may ask for `min_sources`, a `max_age` and a [`max_spread`](#votes-and-a-limit-on-spread). Levels are tried in order and numbered from 0. Two can keep the same tiers, to try this week and then this year.
-- A **Scope** is what a key becomes at a level, such as `Scope([("category", "dairy"), ("region", "North")])`. Entries and stops are put at scopes.
-- A **Ladder** holds the hierarchies and levels, and you make one of two tables from it.
+- A **Scope** is what a key becomes at a level, such as `Scope([("category", "dairy"), ("region", "North")])`. You can give its parts in any order.
+- A **Ladder** holds the hierarchies and the levels. You make a table from it, either `Totals` for observations or `Entries` for fixed entries.
 
-| Table | Call | What it does |
-|-|-|-|
-| `Totals` | `add(id, observation)` | Counts an observation at every level. An id that's in use is refused. |
-| | `remove(id)`, `remove_where(test)` | Takes observations out again. Old ones stay in memory until you do. |
-| | `lookup_by_vote(key, now)` | Ends where `lookup` does, but [gives each source one vote](#votes-and-a-limit-on-spread). |
-| `Entries<V>` | `put(scope, entry)`, `get(scope)`, `remove(scope)` | Keeps one fixed entry for a scope, with a value of any type. |
-| Both | `lookup(key, now)` | Returns an outcome, and a miss for each level before it. |
-| | `stop(scope, note)`, `lift_stop(scope)` | Ends any search that reaches the scope, with no value and no fallback. A scope has just one stop, and a misspelled key [can pass it](#stops-and-unknown-names). |
-| | `add_path(tier, path)` | Adds a name, as in `add_path("product", ["kefir", "dairy"])`. |
-| | `remove_name(tier, name)` | [Takes a name out](#taking-a-name-out), unless it's in use. |
-| | `ladder.hierarchies[part].paths()` | Lists the paths for one part of the key, as they stand now. |
+**A table has its own copy of its ladder.** A ladder takes stops and paths as a table does, but those that you put on it later don't reach the table, so make such changes on the table itself.
 
-A miss's reason is `:unknown_name`, `:no_entry`, `:in_future`, `:too_old(age)`, `:too_few_sources(found, needed)` or `:too_much_spread(low, median, high, limit)`. If several apply, it's the first of those. A call that's refused fails with a `Problem`.
+A lookup ends at the first level that qualifies or has a stop. Each earlier level has a miss, whose reason is the first that applies of `:unknown_name(label)`, `:no_entry`, `:in_future`, `:too_old(age)`, `:too_few_sources(found, needed)` and `:too_much_spread(low, median, high, limit)`.
 
-`paths()` gives a `TierPath` for each name that has no name beneath it, with the `tier` at which it starts and its `names`. So a region that has no towns yet is there too. Those that start at the narrowest tier come first, and within a tier they're sorted by their first name. An open hierarchy has none.
+## Observations
+`add(id, observation)` counts an observation once at every level. `remove(id)` and `remove_where(test)` take observations out again, and old ones stay in memory until you do. A removal gives the answers that there would have been without the observation, though a call that was refused because of it stays refused.
 
-On `Totals`, `lookup` finds a `Total`, which has a `count`, a `sum`, `mean(rounding)` and `float_mean()`. **Only the observations that are fresh at that level count,** toward the total and toward the sources. Values are whole numbers, such as pence, so that a removal is exact.
+`lookup` finds a `Total`, which has a `count`, a `sum`, a `float_mean()` and a `mean(rounding)` that rounds half to even by default. **Only the observations that are fresh at a level count there,** toward its value, its sources and its spread. Values are whole numbers, such as pence, so that a removal is exact.
 
-Fixed entries look like this:
+## Fixed entries
+`Entries<V>` keeps one entry for each scope, with a value of any type. `put`, `get` and `remove` take the scope, and return the entry that was there. `put` replaces it, whatever their dates.
+
+**An entry has `sources`, and has none unless you give them.** One with none misses any level that asks for a source.
 
 ```stet
 import local/widen { Entries, Entry, Hierarchy, Ladder, Level, Scope }
 
 fn main() {
   places = Hierarchy(["town", "region"], [["Leeds", "North"], ["York", "North"]])
-  ladder = Ladder([places], [Level { keeps: ["town"] }, Level { keeps: ["region"] }])
+  ladder = Ladder([places], [Level { keeps: ["town"] }, Level { keeps: ["region"], min_sources: 1 }])
   var couriers = Entries<Text>.new(ladder)
 
   now = Clock.now()
-  couriers.put(Scope([("region", "North")]), Entry { value: "Pennine Post", at: now })
+  sources = Set.of([Text("head office")])
+  couriers.put(Scope([("region", "North")]), Entry { value: "Pennine Post", at: now, sources })
   couriers.stop(Scope([("town", "York")]), "flooded")
 
   for town in ["Leeds", "York"] {
@@ -86,17 +80,24 @@ Leeds: Pennine Post
 York: flooded
 ```
 
+## Stops
+In either kind of table, `stop(scope, note)` ends any search that reaches the scope, with no value and no fallback. It doesn't cancel an answer from an earlier level. It stands until `lift_stop(scope)`, which returns its note.
+
+**A scope has one stop.** Another note there is refused with `:already_stopped(scope, note)`, which gives the scope in the key's order and the standing note, so lift that stop first. The same note is accepted and changes nothing. Stops on different scopes don't clash, even if one is beneath the other.
+
+**A key with an unknown name can pass a stop that was meant for it.** The package can't tell a misspelled name from a new one, so the key misses the levels that keep that part, along with their stops, and tries the rest. If you can't risk that, don't use a value when `answer.misses.any(miss => miss.reason is :unknown_name(_))`.
+
 ## Votes and a limit on spread
-One mistyped price, or one feed that sends half of the reports, can spoil a mean. `lookup_by_vote` gives each source one vote, which is the middle of its fresh values in the level's scope. It ends at the same level as `lookup`, with the same misses, stop or refusal, and finds a `Poll`:
+One mistyped price, or one feed that sends half of the reports, can spoil a mean. `lookup_by_vote` gives each source one vote, which is the middle of its fresh values in the scope. It ends just where `lookup` does, with the same misses, and finds a `Poll`:
 
 | Field | What it is |
 |-|-|
 | `median` | The middle of the votes. The middle of an even number of values is the lower of the two. |
-| `low`, `high` | The least and the greatest vote that are left once a quarter, rounded down, is set aside at each end. That's none for up to 3 votes, and one for 4 to 7. |
+| `low`, `high` | The least and the greatest vote once a quarter, rounded down, is set aside at each end. |
 | `newest` | The time of the newest observation behind any of the votes. |
-| `votes` | Every `Vote`, even those set aside, with its `source`, its `value` and the `count` of observations that it rests on. They're sorted by value, and then by the bytes of the source. |
+| `votes` | Every `Vote`, even those set aside, with its `source`, its `value` and its `count` of observations. They're sorted by value and then by source. |
 
-A level's `max_spread` is a whole percentage, from 0 up. The level misses, in both kinds of lookup, if the high minus the low is more than that percentage of the median, ignoring the median's sign. A fixed entry has no votes, so it never misses for its spread.
+A level's `max_spread` is a whole percentage, from 0 up. The level misses, in both kinds of lookup, if the high minus the low is more than that percentage of the median, ignoring the median's sign. A fixed entry never misses for its spread.
 
 ```stet
 import local/widen { Hierarchy, Ladder, Level, Observation, Totals }
@@ -143,57 +144,15 @@ level 1 (region North): 110p, 104p to 120p
   cy: 10500p, from 1
 the mean at level 1: 1843p
 ```
-**A level can pass its limit while a wild value still spoils its mean,** as level 1 does here. The limit only looks at the votes that aren't set aside, and a `Total` has every fresh observation. If you can't trust your sources, use the median.
+**A level can pass its limit while a wild value still spoils its mean,** as level 1 does here, since the limit ignores the votes that are set aside. If you can't trust your sources, use the median. Even then, a bad source can change which level answers, by making up the number of sources or by widening the spread.
 
-## Stops and unknown names
-A stop only ends a search that reaches it, so it doesn't cancel an answer from an earlier level.
+## Names
+`add_path(tier, path)` adds a name to a table, as in `add_path("product", ["kefir", "dairy"])`. `remove_name(tier, name)` takes one out. It's then unknown, so **a key that has it no longer meets a stop on its old group,** and you can add it again in any group. The groups above it stay, and so does the same name at another tier.
 
-**A scope has one stop.** While it stands, a stop there with another note is refused with `:already_stopped(scope, note)`, which gives the scope, in the order of the key's parts, and the standing note. A stop with exactly the same note is accepted and changes nothing, so one `lift_stop` still ends it. To change a note, lift the stop first. This holds for a ladder and for both kinds of table, in whatever order you give the scope's parts. Stops on different scopes don't clash, even if one is beneath the other.
+A hierarchy that's made with one tier and no paths, such as `Hierarchy(["shop"])`, is *open*. It accepts any name and lists none, whatever you add. **A misspelled stop is accepted there, and a misspelled key has no `:unknown_name` miss,** so list the names of any part that you put stops on. To start with an empty list, pass `can_be_open: false`. No later call opens or closes a hierarchy.
 
-**A key with an unknown name can pass a stop that was meant for it.** The package can't tell a misspelled name from a new one, so the key misses the levels that keep that part, along with their stops, and tries the rest. Such an answer always has an `:unknown_name` miss. If you can't risk it, look for one before you use the value:
-
-```stet
-import local/widen { Hierarchy, Ladder, Level, Observation, Scope, Totals }
-
-fn main() {
-  now = Clock.now()
-  places = Hierarchy(["town", "region"], [["Leeds", "North"], ["Ely", "East"]])
-  var prices = Totals(Ladder([places], [Level { keeps: ["region"] }, Level { keeps: [] }]))
-  prices.add("receipt 1", Observation { key: ["Ely"], value: 100, source: "ann", at: now })
-  prices.stop(Scope([("region", "North")]), "no deliveries")
-
-  for town in ["Ely", "Leeds", "leeds"] {
-    answer = prices.lookup([town], now)
-    has_unknown_name = answer.misses.any(miss => miss.reason is :unknown_name(_))
-    match answer.outcome {
-      :found(_) if has_unknown_name => Console.print("{town}: may have passed a stop")
-      :found(found) => Console.print("{town}: {found.value.mean()}p")
-      :stopped(stop) => Console.print("{town}: {stop.note}")
-      :exhausted => Console.print("{town}: not enough evidence")
-    }
-  }
-}
-```
-```
-Ely: 100p
-Leeds: no deliveries
-leeds: may have passed a stop
-```
-No name is unknown to an open hierarchy, so there a misspelled stop is accepted, and a misspelled key has no such miss. List the names of any part that you put stops on.
-
-## Taking a name out
-`remove_name(tier, name)` takes one name out of either kind of table. From then on it's unknown, like a name that you never added, and you can add it again in any group. The groups above it stay, and so does the same name at another tier.
-
-It's refused with `:unknown_tier` if there's no such tier, and with `:unknown_name` if the name isn't listed there. An open hierarchy lists none. While the name is in use, it's refused with `:name_in_use(label, use)`, which gives the first of these that applies:
-
-| `Use` | What to clear away |
-|-|-|
-| `:name_beneath` | Each name beneath it. |
-| `:stop` | Each stop that names it. One on a group above it doesn't count. |
-| `:entry` | Each entry that names it. One on a group above it doesn't count. |
-| `:observation` | Each observation that has it in its key, whatever the date. |
-
-This moves a town that was put in the wrong region, along with its observations and the stops that name it. The steps work on a copy, which only replaces your table once they've all succeeded, so if any is refused, your table is as it was. The copy takes as much memory as the table while it lasts.
+### Moving a town
+This moves a town that was put in the wrong region, along with its observations and the stops that name it. The steps work on a copy, which takes as much memory as the table, so that a refusal partway leaves your table as it was.
 
 ```stet
 import local/widen { Hierarchy, Label, Ladder, Level, Observation, Problem, Scope, Totals }
@@ -259,12 +218,12 @@ moved
 ```
 A stop on a region stays with that region, so the town leaves its old region's stop and comes under its new one's. For fixed entries, take out and put back the entries that name the town, in place of the observations.
 
-**A key with a name that was taken out no longer meets a stop on its old group,** just as [any unknown name](#stops-and-unknown-names) doesn't. A one-tier hierarchy that loses its last name doesn't become open, so [save its `is_open`](#saving-and-rebuilding).
-
 ## Saving and rebuilding
-The package reads no clock and saves nothing, but you can read all that it takes to rebuild a table: each hierarchy's `tiers`, `is_open` and `paths()`, the ladder's `levels` and `stops`, and the table's `observations` or `entries`. Save those in any format, with each level's `max_spread`.
+The package reads no clock and saves nothing. To rebuild a table, save each hierarchy's `tiers`, `is_open` and `paths()`, the ladder's `stops` and all fields of its `levels`, and the table's `observations` or `entries`.
 
-**Save each hierarchy's `is_open`, and pass it as `can_be_open`.** A one-tier hierarchy that lists no names has the same tiers and paths as an open one, and would otherwise come back accepting any name. Give the paths that start at the narrowest tier to `Hierarchy`, and the others to `add_path`.
+`paths()` gives a `TierPath` for each name that has no name beneath it, such as a town, or a region that has no towns yet. They're sorted by the tier at which they start, narrowest first, and then by their first name.
+
+**Pass each `is_open` back as `can_be_open`.** Otherwise a one-tier hierarchy that lists no names would come back accepting any.
 
 ```stet
 import local/widen { Hierarchy, Ladder, Level, Observation, Scope, TierPath, Totals }
@@ -319,79 +278,73 @@ Ely: 100p
 ```
 For fixed entries, make an `Entries` from the rebuilt ladder, and fill it with `for scope, entry in first.entries { table.put(scope, entry) }`.
 
-## Speed
-With a million observations and four levels, bench/main.stet took about 10 µs for an add or a removal, 5 to 20 µs for a lookup with plenty of sources, and 1.2 GB in all. A level that's short of sources is slower, since it visits each of them all through its window. With a million observations in one scope, that took 0.25 ms for 2 sources and 3 ms for 49.
+## What's refused
+A call that's refused fails with a `Problem`, and changes nothing. It doesn't undo the calls before it.
 
-Working out votes visits every fresh observation in the scope. With a million fresh observations in one scope, a lookup by vote took about 50 ms for up to 50 sources, 130 ms for 50,000, and 0.6 s where each had a source of its own. **A plain `lookup` takes as long at a level that has a `max_spread`,** once that level has enough sources. A level with no limit costs it nothing extra.
+| The call | It's refused if |
+|-|-|
+| `Hierarchy` | It has no tiers, a repeated tier, or a path that would be refused. |
+| `Ladder` | It has no levels, or two tiers have the same name, even in different hierarchies. Or a level has an unknown tier, keeps a part twice or has a negative limit. |
+| A lookup | The key has the wrong number of parts. |
+| `add` | The id is in use, the key has the wrong number of parts, or a level keeps a part whose name is unknown. |
+| Any call that takes a scope | No level keeps just its tiers, or it has an unknown name. `stop` is also refused while another note stands there. |
+| `add_path` | The tier is unknown, the path has the wrong number of names, or it would give a name a second parent. |
+| `remove_name` | The tier is unknown, or the name isn't listed there, or it's in use. |
+
+`:name_in_use(label, use)` gives the first of these uses that applies: a `:name_beneath` it, a `:stop` or an `:entry` that names it, or an `:observation` of any date that has it in its key. A stop or an entry on a group above it doesn't count.
+
+## Speed and memory
+These were measured by hand, with a million observations.
+
+| The job | It took about |
+|-|-|
+| An add or a removal, with four levels | 10 µs, and 1.2 GB for the whole table |
+| A lookup with plenty of sources | 5 to 20 µs |
+| A level that's short of sources, with all of the observations in its scope | 0.25 ms for 2 sources, and 3 ms for 49 |
+| A lookup by vote, with all of them fresh in its scope | 50 ms for up to 50 sources, 130 ms for 50,000, and 0.6 s for a million |
+| Taking a name out | 25 to 50 ms |
+
+**A plain `lookup` is as slow as one by vote at a level that has a `max_spread`,** once that level has enough sources, since votes visit every fresh observation.
 
 Memory follows the most that a table has held at once, and not all that has passed through it. Adding one observation a second for 60 days, and removing all but one in 300 each day, took 45 MB.
 
-Taking a name out looks through the whole table, and took 25 to 50 ms with a million observations.
-
 ## What's proved
-**Lookups**
-- A lookup ends at the first level that qualifies or has a stop, and a stop wins over any evidence at its level. Each earlier level has one miss, and its reason is true. A lookup only fails if the key has the wrong number of parts.
-- A value is never too old, dated after the lookup, or from fewer different sources than its level asks for.
-- At each level, a key widens to just the tiers that the level keeps, by the paths that you gave.
+- A lookup ends at the first level that qualifies or has a stop, and each miss's reason is true. A value is never too old, dated after the lookup, or from too few different sources.
+- A key widens by the paths that you gave, and meets just the stops and entries that it's beneath, at the levels that it gets to. No scope that a lookup reaches is refused for its tiers or its names.
+- A total counts each fresh observation in its scope once, and nothing else. `mean` is the exact mean, rounded in the way that you name.
+- Polls and the limit on spread are just as described above, and both kinds of lookup end alike.
+- If fewer than half of the sources at the answering level are bad, then whatever and however much they report, the median lies between the least and the greatest fresh value that the others reported in that scope.
+- Answers depend only on what a table holds now, so a removal restores them, whatever was changed in between. Taking a name out changes none for a key that doesn't have it.
+- Each call is refused exactly when the table above says. Otherwise it makes just the change that it's given, so only lifting a stop removes or changes it. A refused call, or a refused move of a town, changes nothing.
+- A hierarchy or a ladder holds just what you declared. `is_open` and `paths()` are as described above.
+- Rebuilding is never refused, and gives a table with the same answers that accepts and refuses the same calls.
+- No call that makes, changes, lists or searches a hierarchy, a ladder or a table panics, unless memory runs out.
 
-**Observations**
-- A total counts each fresh observation in its scope once, and nothing else. An observation that was accepted has a scope at every level, and adding a name or taking one out never moves it to another.
-- Two tables with the same levels, hierarchies, stops and observations give the same answers, misses included, however they came by them.
-- Removing an observation gives the answers that there would have been without it, whatever observations, names and stops were changed in between. But a call that was refused because of it stays refused, such as adding another under its id or taking its town out.
-- `mean` never panics, and is the exact mean rounded in the way that you name, ties included.
-
-**Votes and spread**
-- Each source with fresh observations in the scope has just one vote, which is the middle of their values and gives their count. Nobody else has one. The order of the votes, the median, the low, the high and the newest time are as described above.
-- If fewer than half of the sources at the answering level are bad, then whatever and however much they report, the median lies between the least and the greatest fresh value that the others reported in that scope. A bad source can still change which level answers, by making up the number of sources or by widening the spread.
-- Both kinds of lookup fail for the same keys, and otherwise end at the same level, with the same misses and the same stop. So the rules here on lookups, stops, removal and rebuilding hold for both.
-- A level misses for its spread exactly when it has no stop, no other reason applies, and its votes are over its limit. The comparison is exact and never overflows, and the miss has the true low, median, high and limit. A fixed entry never misses for its spread.
-
-**Stops and entries**
-- An entry is accepted exactly when some level keeps just its tiers and its names are known. That includes every scope that a lookup can reach. So is a stop, unless one with another note stands at that scope.
-- A stop that was accepted stays, with its note, until you lift that scope's stop. No other call of a ladder or a table removes or changes it.
-- Unless a hierarchy is open, no stop or entry is accepted with a name that it doesn't list now, even if it lists none.
-- A key meets a stop or an entry exactly when the key is beneath it and the search gets to a level that keeps just its tiers. The order of its labels doesn't matter. A misspelled name, or one that was taken out, is beneath no group, so it [can pass a stop](#stops-and-unknown-names).
-
-**Taking a name out**
-- A name can be taken out exactly when it's listed at that tier, has no name beneath it, and is in no stop, entry or observation's key.
-- The name is then no longer listed. Every other name stays, in the groups that it had.
-- Taking it out never loses or changes an observation, an entry or a stop.
-- A key that doesn't have the name gets the same answers as before, misses included, from both kinds of table and both kinds of lookup.
-
-**Paths and rebuilding**
-- `paths()` has one path for each name that has no name beneath it, and no others, in the order given above. Each has the name's own tier and groups.
-- Rebuilding either kind of table as shown above is never refused, and gives one with the same levels, hierarchies, stops, and observations or entries. It gives the same answers as the first, misses included, and accepts and refuses the same calls.
-
-**Changes**
-- A hierarchy or a ladder holds what you declared and nothing more.
-- A path is refused exactly when its tier is unknown, it has the wrong number of names, or it would give a name a second parent. A hierarchy is refused exactly when it has no tiers, a repeated tier or such a path.
-- A ladder is refused exactly when it has no levels, two tiers have the same name, or a level has an unknown tier, keeps a part twice or has a negative limit.
-- An observation is refused exactly when its id is in use, its key has the wrong number of parts, or a level keeps a part whose name is unknown.
-- A hierarchy is open exactly when it's made with one tier and no paths, and `can_be_open` isn't false. Neither `add_path` nor `remove_name` ever opens or closes one, and both leave an open one as it was.
-- Each call that changes a table changes just the observations, entry, stop, path or name that it's given. `get`, `put`, `remove` and `lift_stop` return what was there.
-- A refused call leaves a table as it was. It doesn't undo the calls before it, which is why the steps that [move a town](#taking-a-name-out) work on a copy. If those are refused, they leave your table as it was too.
-- No call that makes, changes, lists or searches a hierarchy, a ladder or a table panics, unless memory runs out. In particular, a removal always finds its observation in each total.
-
-src/laws.stet and src/rebuild.stet have the rules that span several calls, and src/proofs/ has the lemmas.
-
-Your own claims can rest on what's proved of each call, including the rules on a bad minority and on both kinds of lookup ending alike. test/callers.sh has examples.
-
-### Where the proofs stop
-- `Entries` takes values of any type, but each rule on it is proved for values of Int or of Text.
-- `remove_where` is proved whichever observations your function picks, but that function can still panic by itself.
-- Rebuilding is proved of src/rebuild.stet, which takes the same steps as the example above. Writing the data out and reading it back is up to you.
-- The rules that compare the answers of two tables, such as those on removal and rebuilding, are proved here, but your own claims can't cite them.
+Your own claims can rest on what's proved of each call, and test/callers.sh has examples. The proofs have these limits:
+- Your claims can't cite the rules that compare the answers of two tables, such as those on removal and rebuilding.
 - `must not panic` doesn't go by a package's claims, so it rejects a lookup of observations. Write `claim never panics` on your function instead.
-- A `Total` that you build yourself is checked at run time. Building it panics if its count is under 1, or if that many Ints couldn't have its sum.
+- Each rule on `Entries` is proved for values of Int or of Text.
+- The function that you give `remove_where` can panic by itself. So can building your own `Total`, if its count is under 1 or that many Ints couldn't have its sum.
+- Rebuilding is proved of src/rebuild.stet, which takes the same steps as the example. Writing the data out and reading it back is up to you.
 
 ## What's only tested
-- Which `Problem` a refused call fails with, including which `Use` it gives, and the wording of messages, such as that an age that's rounded says "over".
-- That `mean` rounds half to even if you name no way.
-- That `float_mean` lies between the least value and the greatest.
-- That the examples on this page print what's shown (test/readme.sh).
-- That the steps for moving a town take its observations and its stops along, and change nothing else (test/move.sh).
-- That a program with claims of its own about each of the package's calls can be released (test/callers.sh).
-- That a scope of 300,000 observations works (test/large.stet), and so do a lookup by vote of a million (test/many_votes.stet) and rebuilding a table with 200,000 names and taking some out (test/many_names.stet). Speed is only measured, by hand.
-- That memory follows the most that a table has held, however it's thinned out (test/thinning.stet).
+- Which `Problem` or `Use` a refusal gives, and the wording of messages, are only tested.
+- So are `mean`'s default rounding, and that `float_mean` lies between the least value and the greatest.
+- Scripts test that this page's examples print what's shown, that moving a town takes its observations and stops along and changes nothing else, and that a program with claims about each call can be released.
+- Scripts also test tables of up to a million observations or 200,000 names, and the rule on memory.
 
-Both tables, and both kinds of lookup, are compared with a slow model (tests/model.tests), on generated ladders of up to three hierarchies with up to four tiers each, open ones and limits on spread included, as observations, entries, stops and names change, and as the tables are rebuilt.
+Both tables are also compared with a slow model, on generated ladders and calls.
+
+## Running the demo, the benchmark and the checks
+Run these in this folder.
+
+| To | Run |
+|-|-|
+| See a longer example, with a stop and a removal | `stet run demo/main.stet` |
+| Build the benchmark | `stet build bench/main.stet -o tmp/bench` |
+| Run it, with a million observations or the number that you give | `tmp/bench` or `tmp/bench 100000` |
+| Run the quick tests | `stet test` |
+| Prove the claims | `stet prove --thorough` |
+| Run all of the tests and scripts, which takes a few minutes | `stet test --thorough --scripts` |
+
+AGENTS.md says where the code, the proofs and the tests are.
