@@ -31,6 +31,7 @@ pub fn remove_restores(
   var with_it = copy table, without_it = copy table
   with_it.add(id, observation)
   for change in between {
+    // The two tables never differ in more than that observation.
     invariant differ_only_in_observation(with_it, without_it, id)
 
     apply_to_both(edit with_it, edit without_it, id, change)

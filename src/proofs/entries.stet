@@ -11,7 +11,6 @@ pub proof fn history_is_ignored(a: Entries<Int>, b: Entries<Int>, key: [Text], n
   }
 
   equal_ladders_agree(a.ladder, b.ladder)
-  prove a.ladder.searches_like(b.ladder, key)
   same_answers(a, b, key, now)
 }
 

@@ -15,8 +15,6 @@ pub proof fn history_is_ignored(a: Totals, b: Totals, key: [Text], now: Moment) 
   }
 
   equal_ladders_agree(a.ladder, b.ladder)
-  prove a.ladder.searches_like(b.ladder, key)
-  prove every _, each in a.observations { a.ladder.widens_like(b.ladder, each.key) }
   same_answers(a, b, key, now)
 }
 
@@ -181,8 +179,6 @@ proof fn same_measures(a: Totals, b: Totals) {
   prove every scope: Scope {
     every measure: Measure { a.measure(scope, measure) == b.measure(scope, measure) }
   } by {
-    prove observed(a.observations, a.ladder, scope, measure)
-      == observed(a.observations, b.ladder, scope, measure)
     permutation_of_equal_maps(a.observations, b.observations)
   }
 }
